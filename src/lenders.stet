@@ -1,0 +1,97 @@
+// Decides which list stands for each lender tonight.
+import time { Date }
+import ./feed { Holdings }
+
+// Why a lender has no fresh list.
+pub type Problem =
+  | not_started(reason: Text)
+  | exit_code(Int)
+  | killed(signal: Int)
+  | timed_out(limit: Duration)
+  | too_much_output
+  | left_running
+  | malformed(feed.Malformed)
+
+// How a converter ended. Only one that succeeded has any output.
+pub type Outcome = printed(List<u8>) | failed(Problem)
+
+pub data GoodList { night: Date, holdings: Holdings }
+
+// The last good list of each lender that has had one, by its name.
+pub type LastGood = Map<Text, GoodList>
+
+pub type Standing = fresh(Holdings) | stale(Problem, GoodList?)
+
+// Every lender's one standing, by its name.
+pub type Standings = Map<Text, Standing>
+
+// A lender's place in tonight's file. Dropping one would lose the lender and its last good list, so
+// it has to be committed or fall back.
+unique type Slot { last_good: GoodList? } must finish
+
+fn Slot.commit(take self, take holdings: Holdings) -> Standing {
+  Slot { .. } = take self
+  :fresh(holdings)
+}
+
+fn Slot.fall_back(take self, take problem: Problem) -> Standing {
+  Slot { last_good } = take self
+  :stale(problem, last_good)
+}
+
+fn Slot.fill(take self, outcome: Outcome) -> Standing {
+  match outcome {
+    :failed(problem) => @fall_back(problem)
+    :printed(output) => {
+      holdings = feed.parse(output) catch e { return @fall_back(:malformed(e)) }
+      @commit(holdings)
+    }
+  }
+}
+
+spec fn follows_from(standing: Standing, outcome: Outcome, last_good: GoodList?) -> Bool {
+  match standing {
+    :fresh(holdings) => outcome is :printed(output) and feed.is_whole_list(holdings, output)
+    :stale(problem, kept) => identical(kept, last_good)
+      and (outcome == :failed(problem) or (outcome is :printed(_) and problem is :malformed(_)))
+  }
+}
+
+pub fn settle(outcomes: Map<Text, Outcome>, last_good: LastGood) -> Standings {
+  claim every name: Text { result.has(name) == outcomes.has(name) }
+
+  // A lender has either all of its own converter's output or its own last good list.
+  claim every name, standing in result {
+    follows_from(standing, outcomes[name], last_good.get(name))
+  }
+
+  var standings = Standings()
+  for name, outcome in outcomes {
+    slot = Slot { last_good: last_good.get(name) }
+    standings[name] = slot.fill(outcome)
+  }
+
+  standings
+}
+
+// Returns the lists that the next run may fall back on.
+pub fn remember(standings: Standings, tonight: Date) -> LastGood {
+  // Only a good run changes a lender's list or its night.
+  claim every name, standing in standings {
+    match standing {
+      :fresh(holdings) => identical(result.get(name), GoodList { night: tonight, holdings })
+      :stale(_, kept) => identical(result.get(name), kept)
+    }
+  }
+
+  var last_good = LastGood()
+  for name, standing in standings {
+    match standing {
+      :fresh(holdings) => last_good[name] = GoodList { night: tonight, holdings }
+      :stale(_, some(kept)) => last_good[name] = kept
+      :stale(_, none) => {}
+    }
+  }
+
+  last_good
+}
