@@ -49,6 +49,45 @@ pub fn describe(standing: Standing, tonight: Date) -> Lender {
   }
 }
 
+spec fn item_or_empty(items: Items, id: Text) -> Item { items.get(id) else Item {} }
+
+spec fn copies_in(holdings: Holdings, id: Text) -> Copies { holdings.get(id) else 0 }
+
+spec fn tonights_copies(standing: Standing, id: Text) -> Copies {
+  if standing is :fresh(holdings) { copies_in(holdings, id) } else { 0 }
+}
+
+spec fn shown_copies(standing: Standing, id: Text) -> Copies {
+  if standing is :stale(_, some(kept)) {
+    copies_in(kept.holdings, id)
+  } else {
+    tonights_copies(standing, id)
+  }
+}
+
+spec fn offers(lender: Text, copies: Copies, status: Status) -> [Offer] {
+  if copies == 0 { [] } else { [Offer { lender, copies, status }] }
+}
+
+// What the file has to say about one item, given these lenders.
+spec fn is_merged(
+  item: Item,
+  id: Text,
+  all: [MapEntry<Text, Standing>],
+  threshold: Threshold,
+) -> Bool {
+  item.copies == all.sum(lender => shown_copies(lender.value, id))
+    and item.fresh_copies == all.sum(lender => tonights_copies(lender.value, id))
+    and item.easy_to_borrow == (item.fresh_copies >= threshold)
+    and item.lenders == all.flat_map(
+      lender => offers(
+        lender.key,
+        shown_copies(lender.value, id),
+        if lender.value is :fresh(_) { :fresh } else { :stale },
+      )
+    )
+}
+
 fn Item.add(edit self, take offer: Offer, threshold: Threshold) {
   @copies += offer.copies
   if offer.status is :fresh { @fresh_copies += offer.copies }
@@ -56,13 +95,39 @@ fn Item.add(edit self, take offer: Offer, threshold: Threshold) {
   @lenders.push(offer)
 }
 
+spec fn is_added(
+  was: Item,
+  now: Item,
+  lender: Text,
+  copies: Copies,
+  status: Status,
+  threshold: Threshold,
+) -> Bool {
+  if copies == 0 { return now == was }
+  now.copies == was.copies + copies
+    and now.fresh_copies == was.fresh_copies + (if status is :fresh { copies } else { 0 })
+    and now.easy_to_borrow == (now.fresh_copies >= threshold)
+    and now.lenders == was.lenders + [Offer { lender, copies, status }]
+}
+
 fn add_list(
   edit items: Items,
-  lender: Str,
+  lender: Text,
   holdings: Holdings,
   status: Status,
   threshold: Threshold,
 ) {
+  claim every id: Text {
+    is_added(
+      item_or_empty(old items, id),
+      item_or_empty(items, id),
+      lender,
+      copies_in(holdings, id),
+      status,
+      threshold,
+    )
+  }
+
   for id, copies in holdings {
     if copies == 0 { continue }
     items.get_or_insert(id, Item {}).add(Offer { lender, copies, status }, threshold)
@@ -70,6 +135,10 @@ fn add_list(
 }
 
 fn merge_items(standings: Standings, threshold: Threshold) -> Items {
+  claim every id: Text {
+    is_merged(item_or_empty(result, id), id, standings.entry_list(), threshold)
+  }
+
   var items = Items()
   for name, standing in standings {
     match standing {
@@ -83,6 +152,19 @@ fn merge_items(standings: Standings, threshold: Threshold) -> Items {
 }
 
 pub fn merge(standings: Standings, tonight: Date, threshold: Threshold) -> Availability {
+  claim every name: Text { result.lenders.has(name) == standings.has(name) }
+  claim every name, standing in standings { result.lenders[name] == describe(standing, tonight) }
+  claim every id: Text {
+    is_merged(item_or_empty(result.items, id), id, standings.entry_list(), threshold)
+  }
+
+  // Nobody is told that an item is easy to borrow unless a lender confirmed a copy tonight.
+  claim every id, item in result.items {
+    if item.easy_to_borrow {
+      any _, standing in standings { tonights_copies(standing, id) > 0 }
+    }
+  }
+
   var described = Map<Text, Lender>()
   for name, standing in standings { described[name] = describe(standing, tonight) }
 
