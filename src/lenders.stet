@@ -9,6 +9,7 @@ pub type Problem =
   | killed(signal: Int)
   | timed_out(limit: Duration)
   | too_much_output
+  | needs_terminal
   | left_running
   | malformed(feed.Malformed)
 

@@ -1,0 +1,114 @@
+// Runs the lenders' converters side by side, as timed child processes.
+//
+// Output is only collected here. Parsing a long list in this loop would leave the other converters
+// blocked on their pipes while their time ran out.
+import children { Children }
+import exec
+import system
+import ./config { Config }
+import ./lenders { Outcome, Problem }
+
+// How long a converter that is stopped has to clean up, between SIGTERM and SIGKILL.
+const grace = 2s
+
+// How much is kept of the end of a converter's standard error.
+const error_tail_bytes = 300
+
+// Both are by the lender's name. `last_errors` has the last line that each wrote to standard error.
+pub data Runs { outcomes: Map<Text, Outcome> = Map(), last_errors: Map<Text, Text> = Map() }
+
+// What a running converter has written. `output` is none once it has written too much.
+type Capture { time_limit: Duration, output: List<u8>? = some([]), error_tail: List<u8> = [] }
+
+fn Capture.add_output(edit self, bytes: [u8], max_bytes: Int) {
+  edit output = @output else return
+  if bytes.size > max_bytes - output.size { @output = none } else { output.extend(bytes) }
+}
+
+fn Capture.add_error(edit self, bytes: [u8]) {
+  @error_tail = copy concat([@error_tail, bytes]).last_items(error_tail_bytes)
+}
+
+fn Capture.last_error(self) -> Text {
+  text = @error_tail.trim()
+  (text.cut_last('\n').1 else text).trim().utf8_lossy()
+}
+
+fn Capture.finish(take self, ending: exec.RunResult) -> Outcome {
+  // Output is passed on only if the converter exited with 0, and all that it wrote was read.
+  claim (result is :printed(_))
+    == (ending.status is :exited(0) and ending.complete and old @output is not none)
+  claim if result is :printed(output) { old @output == output }
+
+  output = take @output else return :failed(:too_much_output)
+  problem: Problem = match ending.status {
+    :exited(0) if ending.complete => return :printed(output)
+    :exited(0) => :left_running
+    :exited(code) => :exit_code(code)
+    :killed(signal) => :killed(signal)
+    :timed_out => :timed_out(@time_limit)
+    :not_runnable => :not_started("it isn't a program")
+    :failed(reason) => :not_started("{reason}")
+    :needs_terminal => :needs_terminal
+    :too_large | :canceled => panic("a converter is only stopped early for writing too much")
+  }
+
+  :failed(problem)
+}
+
+type Pool {
+  processes: Children<Text> = Children<Text>.new(max_queued_bytes: 0),
+  captures: Map<Text, Capture> = Map(),
+  ended: Runs = Runs {},
+}
+
+fn Pool.start(edit self, name: Text, command: [Text], time_limit: Duration, folder: Path) {
+  // With a tree, nothing that a script started can outlive it.
+  options = exec.Start { output: :pipe, error: :pipe, group: :tree(0s), folder }
+  started = exec.start(exec.any_program(command[0], command[1..]), options)
+  if not @processes.add(name, started, time_limit, exec.StopOptions { grace }) {
+    panic("each lender is started once")
+  }
+
+  @captures[name] = Capture { time_limit }
+}
+
+// Waits until a converter writes or ends.
+fn Pool.advance(edit self, max_output_bytes: Int) {
+  @processes.wait()
+  while @processes.next() is some(event) {
+    match event {
+      :output(name, bytes) => {
+        @captures[name].add_output(bytes, max_output_bytes)
+        if @captures[name].output is none { @processes.stop(name) }
+      }
+      :error(name, bytes) => @captures[name].add_error(bytes)
+      :writable(_) => panic("no converter is sent input")
+      :exited(name, ending) => {
+        capture = @captures.swap_remove(name) else panic("a converter ends once")
+        @ended.last_errors[name] = capture.last_error()
+        @ended.outcomes[name] = capture.finish(ending)
+      }
+    }
+  }
+}
+
+// Runs each converter in `folder`. The outcomes are in the config's order.
+pub fn run_all(setup: Config, folder: Path) -> Runs {
+  claim every name: Text { result.outcomes.has(name) == setup.lenders.has(name) }
+
+  var pool = Pool {}
+  for name, converter in setup.lenders {
+    while pool.captures.size >= setup.max_running { pool.advance(setup.max_output_bytes) }
+    pool.start(name, converter.command, setup.time_limit(converter), folder)
+  }
+
+  while not pool.captures.is_empty() { pool.advance(setup.max_output_bytes) }
+
+  var outcomes = Map<Text, Outcome>()
+  for name, _ in setup.lenders {
+    outcomes[name] = pool.ended.outcomes.swap_remove(name) else panic("every converter has ended")
+  }
+
+  Runs { outcomes, last_errors: pool.ended.last_errors }
+}

@@ -1,0 +1,74 @@
+import exec { FakeExec, FakeStreams, Script, Scripts }
+import ./config { Converter }
+
+with Exec, Scripts = FakeExec.new(), Net = FakeStreams.new()
+
+// Each lender's program has the lender's name.
+fn run_lenders(names: [Text], max_running: u8 = 8) -> Runs {
+  converters = Map.of(names, name => (name, Converter { command: [name], timeout_seconds: none }))
+  setup = Config {
+    easy_to_borrow_copies: 1,
+    timeout_seconds: 60s,
+    max_output_bytes: 8,
+    max_running,
+    lenders: converters,
+  }
+
+  run_all(setup, ".")
+}
+
+fn printed(text: Str) -> Outcome { :printed(copy text.bytes) }
+
+test "converters that write in turns keep their own output, in the config's order" {
+  Exec.register("ash", Script { steps: [:stdout("a\t"), :sleep(9s), :stdout("1\nc\t3\n")] })
+  Exec.register("birch", Script { steps: [:stdout("b"), :sleep(1s), :stdout("\t2\n")] })
+  outcomes = run_lenders(["ash", "birch"]).outcomes
+  expect outcomes.keys() == ["ash", "birch"]
+  expect outcomes.values() == [printed("a\t1\nc\t3\n"), printed("b\t2\n")]
+}
+
+test "a converter that goes wrong has no output, and doesn't hurt the next" (is_alone: Bool) {
+  (script, problem) = each(
+    (Script { steps: [:stdout("a\t1\n")], code: 3 }, Problem.exit_code(3)),
+    (Script { steps: [:stdout("a\t1\n"), :sleep(61s)] }, Problem.timed_out(60s)),
+    (Script { steps: [:sleep(24h)], ignores_signals: true }, Problem.timed_out(60s)),
+    (Script { steps: [:stdout("a\t1\n"), :stdout("b\t22\n")] }, Problem.too_much_output),
+    (Script { steps: [:stdout("a\t1\nb\t22\n"), :sleep(24h)] }, Problem.too_much_output),
+    (Script { runnable: false }, Problem.not_started("it isn't a program")),
+  )
+  Exec.register("ash", script)
+  Exec.register("birch", Script { steps: [:sleep(59s), :stdout("b\t2\n")] })
+  began = Clock.monotonic()
+  outcomes = run_lenders(["ash", "birch"], if is_alone { 1 } else { 2 }).outcomes
+  expect outcomes.values() == [:failed(problem), printed("b\t2\n")]
+  expect Clock.monotonic() - began < 122s
+}
+
+test "a converter that writes too much is stopped even if it ignores SIGTERM and writes on" {
+  var steps = List<exec.ScriptStep>()
+  for _ in 0..50 { steps.extend([:stdout("aaaaaaaaa"), :sleep(1s)]) }
+  Exec.register("ash", Script { steps, ignores_signals: true })
+  began = Clock.monotonic()
+  expect run_lenders(["ash"]).outcomes["ash"] == :failed(:too_much_output)
+  expect Clock.monotonic() - began < 3s
+}
+
+test "a missing program is that lender's problem" {
+  expect run_lenders(["ash"]).outcomes["ash"] == :failed(:not_started("no such file or folder"))
+}
+
+test "only max_running converters run at once, and each has its full time" {
+  (max_running, rounds) = each((u8(1), 4), (u8(2), 2), (u8(3), 2), (u8(4), 1))
+  names: List<Text> = ["a", "b", "c", "d"]
+  for name in names { Exec.register(name, Script { steps: [:sleep(50s)] }) }
+  began = Clock.monotonic()
+  expect run_lenders(names, max_running).outcomes.all((_, outcome) => outcome == printed(""))
+  expect (Clock.monotonic() - began).seconds() == 50 * rounds
+}
+
+test "the last line of standard error is kept, however much there is" {
+  noise = "warning\n".repeat(20_000)
+  Exec.register("ash", Script { steps: [:stderr(noise), :stderr("no ex"), :stderr("port\r\n\n")] })
+  runs = run_lenders(["ash"])
+  expect runs.last_errors["ash"] == "no export" and runs.outcomes["ash"] == printed("")
+}
