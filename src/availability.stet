@@ -1,4 +1,5 @@
 // Merges the lenders' lists into what the availability file says.
+import json { Json }
 import time { Date }
 import ./feed { Copies, Holdings }
 import ./lenders { Standing, Standings }
@@ -20,6 +21,9 @@ pub data Item {
   easy_to_borrow: Bool = false,
   lenders: List<Offer> = [],
 }
+
+pub Lender is Json { writes_null = true }
+pub Item is Json
 
 pub type Items = Map<Text, Item>
 

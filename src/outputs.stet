@@ -1,0 +1,57 @@
+// The two files in the output folder: availability.json for the network, and last-good.json for the
+// next run.
+import error
+import io
+import json { Json }
+import ./availability { Availability }
+import ./lenders { LastGood }
+
+data Saved { lenders: LastGood }
+Saved is Json { is_saved = true }
+
+// Keeps other runs out until the result is dropped.
+pub fn lock(folder: Path) -> io.Lock {
+  io.make_folders(folder)
+  io.lock("{folder}/", 0s) catch io.Error { reason: :busy, .. } {
+    fail error.other("another gather is using {folder.display()}")
+  }
+}
+
+// A damaged file stops the run, since carrying on would save over every last good list.
+pub fn load_last_good(folder: Path) -> LastGood {
+  path: Path = "{folder}/last-good.json"
+  contents = io.read(path) catch io.Error { reason: :missing, .. } { return LastGood() }
+  saved = json.decode_saved<Saved>(contents) catch e {
+    fail error.other("{path.display()} is damaged, so restore it or remove it: {e}")
+  }
+
+  saved.lenders
+}
+
+pub fn save_last_good(folder: Path, take lenders: LastGood) {
+  io.save("{folder}/last-good.json", json.encode(Saved { lenders }))
+}
+
+// Each lender and each item has a line to itself, so that grep and diff work on the file.
+pub fn publish(folder: Path, merged: Availability) {
+  io.save_with("{folder}/availability.json", add => {
+    add("\{\n\"night\": \"{merged.night}\",\n")
+    add("\"easy_to_borrow_copies\": {merged.easy_to_borrow_copies},\n\"lenders\": ")
+    add_sorted_object(merged.lenders, add)
+    add(",\n\"items\": ")
+    add_sorted_object(merged.items, add)
+    add("\n}\n")
+  })
+}
+
+fn add_sorted_object<T: Json>(members: Map<Text, T>, add: fn([u8]) fails io.Error) {
+  var names = members.keys()
+  names.sort()
+  add("\{")
+  for index, name in names {
+    add(if index == 0 { "\n" } else { ",\n" })
+    add("  {json.quote(name)}: {json.encode(members[name])}")
+  }
+
+  add("\n}")
+}
