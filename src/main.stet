@@ -13,6 +13,7 @@ import ./converters
 import ./lenders
 import ./nights
 import ./outputs
+import ./report
 
 // Runs each lender's converter, and merges their lists into one availability file.
 data Options {
@@ -24,6 +25,7 @@ Options is cli.Cli { folder as "FOLDER" }
 const all_fresh: u8 = 0
 const some_stale: u8 = 1
 const not_finished: u8 = 2
+const report_lost: u8 = 3
 
 fn gather(folder: Path) -> u8 {
   setup = settings.json_file<Config>("{folder}/lenders.json")
@@ -38,6 +40,10 @@ fn gather(folder: Path) -> u8 {
   // The lists are saved first, so that none is published and then forgotten in a crash.
   outputs.save_last_good(out, lenders.remember(standings, tonight))
   outputs.publish(out, availability.merge(standings, tonight, setup.easy_to_borrow_copies))
+
+  io.write_stdout(report.write(standings, runs.last_errors, tonight)) catch e {
+    return io.report(report_lost, "gather: the file was published, but the report was lost: {e}")
+  }
 
   if standings.all((_, standing) => standing is :fresh(_)) { all_fresh } else { some_stale }
 }

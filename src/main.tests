@@ -1,6 +1,8 @@
 // These tests run the real main on a simulated machine, with scripted converters.
 import exec { Script }
-import server/scenarios { CommandResult, move_clock, read_file, run_command, write_file }
+import server/scenarios {
+  CommandResult, move_clock, read_file, run_command, start_command, write_file,
+}
 
 with scenarios
 
@@ -31,7 +33,8 @@ fn published() -> Text {
 
 test "fresh lists are merged into one sorted file" {
   with_gather(() => {
-    expect run_command("network").exit_code == 0
+    expect run_command("network")
+      == CommandResult { stdout: "Night of 2027-01-07: 2 fresh, 0 stale.\n" }
     expect Exec.calls == [["ash"], ["birch", "--all"]]
     expect published().trim_end() == `
       {
@@ -83,5 +86,26 @@ test "a bad config or command line runs nothing" {
     ended = run_command(each("twice", "typo", "missing", ""))
     expect ended.exit_code == 2 and not ended.stderr.is_empty()
     expect Exec.calls.is_empty()
+  })
+}
+
+test "the report says what went wrong" {
+  with_gather(() => {
+    Exec.register("birch", Script { steps: [:stderr("no export\n")], code: 4 })
+    stdout = """
+      Night of 2027-01-07: 1 fresh, 1 stale.
+      birch: its converter exited with code 4.
+        It said: no export
+        It has had no good run yet, so it has no items.
+      """
+    expect run_command("network") == CommandResult { exit_code: 1, stdout: "{stdout}\n" }
+  })
+}
+
+test "a report that nobody reads doesn't hold back the file" {
+  with_gather(() => {
+    process = start_command("network")
+    process.close_output()
+    expect process.wait_for_exit(1m) == 3 and published().contains("dune")
   })
 }

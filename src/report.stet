@@ -1,0 +1,41 @@
+// The staff's report: a summary, and then what went wrong for each stale lender.
+import printf
+import time { Date }
+import ./lenders { GoodList, Problem, Standings }
+import ./nights
+
+fn describe_problem(problem: Problem) -> Text {
+  match problem {
+    :not_started(reason) => "couldn't be started: {reason}"
+    :exit_code(code) => "exited with code {code}"
+    :killed(signal) => "was killed by signal {signal}"
+    :timed_out(limit) => "timed out after {limit}"
+    :too_much_output => "printed more than max_output_bytes"
+    :needs_terminal => "tried to use the terminal"
+    :left_running => "left a process running, so its output may be incomplete"
+    :malformed(at) => "printed malformed output: line {at.line_number} {at.flaw.message}"
+  }
+}
+
+fn describe_fallback(kept: GoodList?, tonight: Date) -> Text {
+  list = kept else return "It has had no good run yet, so it has no items."
+  age = nights.age(list.night, tonight)
+    else return "Kept its list of {list.night}, which is after tonight. Check the clock."
+  "Kept its list of {list.night}, {age.with_noun("night", "nights")} old."
+}
+
+pub fn write(standings: Standings, last_errors: Map<Text, Text>, tonight: Date) -> Text {
+  fresh = standings.count((_, standing) => standing is :fresh(_))
+  var report = "Night of {tonight}: {fresh} fresh, {standings.size - fresh} stale.\n"
+  for name, standing in standings {
+    :stale(problem, kept) = standing else continue
+    report.add("{name}: its converter {describe_problem(problem)}.\n")
+    if last_errors.get(name) is some(line) and not line.is_empty() {
+      report.add("  It said: {printf.replace_control_chars(line)}\n")
+    }
+
+    report.add("  {describe_fallback(kept, tonight)}\n")
+  }
+
+  report
+}
