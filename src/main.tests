@@ -1,7 +1,9 @@
 // These tests run the real main on a simulated machine, with scripted converters.
 import exec { Script }
+import json
 import server/scenarios {
-  CommandResult, move_clock, read_file, run_command, start_command, write_file,
+  CommandResult, power_loss, check_concurrent, move_clock, read_file, run_command, start_command,
+  write_file,
 }
 
 with scenarios
@@ -107,5 +109,149 @@ test "a report that nobody reads doesn't hold back the file" {
     process = start_command("network")
     process.close_output()
     expect process.wait_for_exit(1m) == 3 and published().contains("dune")
+  })
+}
+
+test "a second gather gives way to one that is running" {
+  with_gather(() => {
+    Exec.register("birch", Script { steps: [:sleep(30s)] })
+    first = start_command("network")
+    expect first.wait_for_exit(1s) is none
+    second = run_command("network")
+    expect second.exit_code == 2 and second.stderr.contains("another gather")
+    expect first.wait_for_exit(1m) == 0 and Exec.calls.size == 2
+  })
+}
+
+test "two gathers at once act as if one ran after the other" {
+  with_gather(() => check_concurrent("network", "network", busy: ["another gather"]))
+}
+
+// check_all_or_nothing doesn't fit here, since a converter that is killed rightly gives a third
+// state, in which its lender is stale.
+test "whatever fails or is killed, the file is whole and no good list is lost" {
+  with_gather(() => {
+    _ = run_command("network")
+    yesterdays_file = published()
+    move_clock(24h)
+    prints("ash", "emma\t7\ndune\t8\n")
+    ended = simulate(() => run_command("network"))
+    power_loss()
+    if ended.exit_code is 0 | 1 { expect published() != yesterdays_file }
+
+    is_fresh = published().contains(`"copies":8`)
+    if published() != yesterdays_file {
+      ash = if is_fresh {
+        Modeled { is_fresh, copies: [8, 7], age: 0 }
+      } else {
+        Modeled { copies: [2, 1], age: 1 }
+      }
+
+      birch = if published().contains(`"birch": {"status":"fresh"`) {
+        Modeled { is_fresh: true, copies: [1, 0], age: 0 }
+      } else {
+        Modeled { copies: [1, 0], age: 1 }
+      }
+
+      expect_published([ash, birch])
+    }
+
+    // The new list may have been saved without being published, but not the other way round.
+    move_clock(24h)
+    prints("ash", "", code: 1)
+    expect run_command("network").exit_code == 1
+    ash = if is_fresh or published().contains(`"copies":8`) {
+      Modeled { copies: [8, 7], age: 1 }
+    } else {
+      Modeled { copies: [2, 1], age: 2 }
+    }
+
+    expect_published([ash, Modeled { is_fresh: true, copies: [1, 0], age: 0 }])
+  })
+}
+
+// The rest of this file compares the program with a model that is written from the spec.
+
+type Few = Int where 0 <= it <= 3
+type Ending = finishes | crashes | hangs | garbles | stops_mid_line
+
+// What a converter does on one night. It prints these copies of each title before it ends.
+data Plan { copies: [Few; 2], ending: Ending }
+data Night { nights_passed: Few, plans: [Plan; 2] }
+type Week = List<Night> where it.size <= 7
+
+const names: List<Text> = ["ash", "birch"]
+const titles: List<Text> = ["dune", "emma"]
+
+fn Plan.script(self) -> Script {
+  lines = "emma\t{@copies[1]}\ndune\t{@copies[0]}\n"
+  match @ending {
+    :finishes => Script { steps: [:stdout(lines)] }
+    :crashes => Script { steps: [:stdout(lines)], code: 1 }
+    :hangs => Script { steps: [:stdout(lines), :sleep(1h)] }
+    :garbles => Script { steps: [:stdout(lines + "oops\n")] }
+    :stops_mid_line => Script { steps: [:stdout(lines.trim_end())] }
+  }
+}
+
+// A lender's last good list. `age` is none until it has one.
+data Modeled { is_fresh: Bool = false, copies: [Int; 2] = [0, 0], age: Int? = none }
+
+fn Modeled.status(self) -> Str {
+  if @is_fresh { "fresh" } else { "stale" }
+}
+
+fn expect_published(model: [Modeled]) {
+  file = json.parse(published())
+  expect file.at("lenders").entries().count() == names.size
+  for i, name in names {
+    expect file.at("lenders").at(name).at("status").text() == model[i].status()
+    expect file.at("lenders").at(name).at("age_nights").opt_int() == model[i].age
+  }
+
+  var items = 0
+  for t, title in titles {
+    offers = names.filter_map(name => {
+      lender = model[try names.find(name)]
+      if lender.copies[t] == 0 { none } else { "{name} {lender.copies[t]} {lender.status()}" }
+    })
+
+    if offers.is_empty() { continue }
+    items += 1
+    item = file.at("items").at(title)
+    fresh_copies = model.filter(lender => lender.is_fresh).sum(lender => lender.copies[t])
+    expect item.at("copies").int() == model.sum(lender => lender.copies[t])
+    expect item.at("fresh_copies").int() == fresh_copies
+    expect item.at("easy_to_borrow").bool() == (fresh_copies >= 3)
+    expect offers == item.at("lenders")
+      .items()
+      .map(
+        offer => "{offer.at("lender").text()} {offer.at("copies").int()} {offer.at("status").text()}"
+      )
+  }
+
+  expect file.at("items").entries().count() == items
+}
+
+test "any week of nights matches the model" (week: Week) {
+  with_gather(() => {
+    var model = [Modeled {}, Modeled {}]
+    for night in week {
+      move_clock(24h * night.nights_passed)  // With 0, it runs again on the same night.
+      for i, plan in night.plans {
+        Exec.register(names[i], plan.script())
+        model[i] = if plan.ending is :finishes {
+          Modeled { is_fresh: true, copies: [plan.copies[0], plan.copies[1]], age: 0 }
+        } else {
+          Modeled {
+            copies: model[i].copies,
+            age: model[i].age.map(age => age + night.nights_passed),
+          }
+        }
+      }
+
+      expect run_command("network").exit_code == if model.all(m => m.is_fresh) { 0 } else { 1 }
+      expect_published(model)
+    }
   })
 }
