@@ -37,3 +37,34 @@ expect_text network/out/availability.json '"dune": {"copies":3,"fresh_copies":3,
 birch_runs 'printf "dune\t9\n"; exit 3'
 gather_exits_with 1
 expect_text network/out/availability.json '"dune": {"copies":3,"fresh_copies":2,"easy_to_borrow":false'
+
+# Each of these prints a good line first, which must never replace birch's last good list.
+expect_stale() {
+  birch_runs "printf 'dune\t9\n'; $1"
+  gather_exits_with 1
+  expect_text report "birch: its converter $2"
+  expect_text network/out/availability.json '"dune": {"copies":3,"fresh_copies":2,'
+}
+
+expect_gone() {
+  if kill -0 "$(cat network/pid)" 2> /dev/null; then echo "a process was left running"; exit 1; fi
+}
+
+expect_stale 'kill -9 $$' 'was killed by signal 9'
+expect_stale 'printf "emma\t1"' 'printed malformed output: line 2 has no line ending'
+expect_stale 'yes' 'printed more than max_output_bytes'
+expect_stale 'seq 500000 >&2; exit 1' 'exited with code 1'
+expect_text report 'It said: 500000'
+expect_stale 'trap "" TERM; sleep 100 & echo $! > pid; wait' 'timed out after 5s'
+expect_gone
+expect_stale 'sleep 100 & echo $! > pid' 'left a process running'
+expect_gone
+
+chmod -x network/birch
+gather_exits_with 1
+expect_text report "birch: its converter couldn't be started"
+
+# A converter that reads its input finds it empty, and the lender is fresh again.
+birch_runs 'cat; printf "dune\t9\n"'
+gather_exits_with 0
+expect_text network/out/availability.json '"dune": {"copies":11,"fresh_copies":11,'

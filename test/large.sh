@@ -1,0 +1,34 @@
+#!/bin/sh
+# Gathers a million lines with the built program, $PROGRAM, and then falls back on half of them.
+set -eu
+
+lenders=${LENDERS:-20}
+items=${ITEMS:-50000}
+
+mkdir network
+awk -v n="$items" 'BEGIN { for (i = 1; i <= n; i++) printf "isbn:978%010d\t1\n", i }' > network/all.tsv
+{
+  printf '{"easy_to_borrow_copies": %s, "timeout_seconds": 300,' "$lenders"
+  printf '"max_output_bytes": 1000000000, "lenders": {'
+  for n in $(seq "$lenders"); do
+    [ "$n" = 1 ] || printf ','
+    printf '"lender-%s": {"command": ["cat", "half-%s.tsv"]}' "$n" $((n % 2))
+  done
+  printf '}}'
+} > network/lenders.json
+ln network/all.tsv network/half-0.tsv
+ln network/all.tsv network/half-1.tsv
+
+expect_every_item() {
+  found=$(grep -cF "{\"copies\":$lenders,$1," network/out/availability.json)
+  [ "$found" = "$items" ] || { echo "expected $items items with $1, but got $found"; exit 1; }
+}
+
+"$PROGRAM" network > report
+expect_every_item "\"fresh_copies\":$lenders,\"easy_to_borrow\":true"
+
+rm network/half-1.tsv
+code=0
+"$PROGRAM" network > report || code=$?
+[ "$code" = 1 ]
+expect_every_item "\"fresh_copies\":$((lenders / 2)),\"easy_to_borrow\":false"
