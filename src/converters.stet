@@ -8,7 +8,7 @@ import system
 import ./config { Config }
 import ./lenders { Outcome, Problem }
 
-// How long a converter that is stopped has to clean up, between SIGTERM and SIGKILL.
+// How long a process has before it is killed, once its converter has exited or been sent SIGTERM.
 const grace = 2s
 
 // How much is kept of the end of a converter's standard error.
@@ -64,7 +64,7 @@ type Pool {
 
 fn Pool.start(edit self, name: Text, command: [Text], time_limit: Duration, folder: Path) {
   // With a tree, nothing that a script started can outlive it.
-  options = exec.Start { output: :pipe, error: :pipe, group: :tree(0s), folder }
+  options = exec.Start { output: :pipe, error: :pipe, group: :tree(grace), folder }
   started = exec.start(exec.any_program(command[0], command[1..]), options)
   if not @processes.add(name, started, time_limit, exec.StopOptions { grace }) {
     panic("each lender is started once")

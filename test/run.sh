@@ -68,3 +68,8 @@ expect_text report "birch: its converter couldn't be started"
 birch_runs 'cat; printf "dune\t9\n"'
 gather_exits_with 0
 expect_text network/out/availability.json '"dune": {"copies":11,"fresh_copies":11,'
+
+# A helper that ends just after its script, as a filter on the output does, isn't cut off.
+birch_runs '(sleep 0.1; printf "dune\t20\n") &'
+gather_exits_with 0
+expect_text network/out/availability.json '"dune": {"copies":22,"fresh_copies":22,'
