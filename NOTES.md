@@ -6,6 +6,7 @@
 - **May a list name an item twice?** No. Adding the lines up could make an item look easy to borrow by mistake, so the second line counts as malformed.
 - **When does one night become the next?** At noon, local time, so that a run that slips past midnight doesn't change an age.
 - **Does the threshold count copies or lenders?** Copies, added up over the fresh lenders.
+- **May a converter print without limit?** The spec gives no limit, but one runaway would use up the memory and cost every lender its night. So the config has to set `max_output_bytes`.
 
 ## Rules that must always hold
 1. Every lender appears exactly once in the availability file, either fresh or stale.
@@ -15,3 +16,16 @@
 5. A stale list's age is the number of whole nights since its last good run.
 6. One lender's broken converter never costs another lender its fresh list.
 7. A crash never leaves a half-written file, or loses a last good list.
+
+## Other rules
+- A second run on the same night runs every converter again. A lender that fails only then is stale, with an age of 0.
+- If a last good list is dated after tonight, the clock was wrong. The list is kept, its age is null, and the report says to check the clock.
+- A stale list never expires.
+- A line with 0 copies is well formed, but the lender isn't listed for that item. An item with no copies is left out.
+- A lender that is removed from the config, or renamed, loses its last good list at the next run. A config with no lenders is refused.
+- A converter's time counts from its own start. When that's up it gets SIGTERM, and SIGKILL 2 seconds later.
+- A process that is still running 2 seconds after its converter exits is killed, and the lender is stale.
+- Standard error alone doesn't fail a converter. For a stale lender, the report quotes its last line, up to 300 bytes.
+- A damaged last-good.json stops the run before any converter starts, and is left as it is.
+- A run refuses to start while another is using the folder.
+- If the gather is killed, its converters are too. If that's between its two saves, the new lists are kept but not published until the next run.
