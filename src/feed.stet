@@ -37,6 +37,7 @@ fn parse_lines(text: [u8]) -> Holdings {
 
   var holdings = Holdings()
   for line in text.split('\n') {
+    // Each line adds one item, so the list is exactly the first `holdings.size` lines.
     invariant holdings.size <= lines.size and _rest.remaining() == lines[holdings.size..]
     invariant holds_exactly(holdings, lines[..holdings.size])
 
