@@ -21,6 +21,7 @@
 - A second run on the same night runs every converter again. A lender that fails only then is stale, with an age of 0.
 - If a last good list is dated after tonight, the clock was wrong. The list is kept, its age is null, and the report says to check the clock.
 - A stale list never expires.
+- A number of copies is decimal, and may have leading zeros.
 - A line with 0 copies is well formed, but the lender isn't listed for that item. An item with no copies is left out.
 - A lender that is removed from the config, or renamed, loses its last good list at the next run. A config with no lenders is refused.
 - A converter's time counts from its own start. When that's up it gets SIGTERM, and SIGKILL 2 seconds later.

@@ -18,10 +18,73 @@ pub data Malformed { line_number: Int, flaw: Flaw }
 
 type Line = entry(item: Text, copies: Copies) | flawed(Flaw)
 
+// The format, as README.md gives it. These functions share nothing with the parser that they judge.
+// A line here is without its LF.
+
+spec fn id_on(line: [u8]) -> [u8] { line[..line.find_or_end('\t')] }
+
+spec fn digits_on(line: [u8]) -> [u8] {
+  start = id_on(line).size + 1
+  end = if line.last() == '\r' { line.size - 1 } else { line.size }
+  if start <= end { line[start..end] } else { [] }
+}
+
+spec fn copies_on(line: [u8]) -> Int { value_of_digits(digits_on(line), 10) }
+
+spec fn is_good_line(line: [u8]) -> Bool {
+  id = id_on(line)
+  digits = digits_on(line)
+  id.size > 0
+    and (every byte in id { 0x21 <= byte <= 0x7e })
+    and digits.size > 0
+    and (every byte in digits { '0' <= byte <= '9' })
+    and copies_on(line) <= 4_294_967_295
+}
+
+spec fn are_good_lines(lines: [[u8]]) -> Bool {
+  every at, line in lines {
+    is_good_line(line) and every earlier in 0..at { id_on(lines[earlier]) != id_on(line) }
+  }
+}
+
+spec fn lines_of(output: [u8]) -> [[u8]] {
+  if output.is_empty() { [] } else { output[..output.size - 1].parts('\n') }
+}
+
+pub spec fn is_well_formed(output: [u8]) -> Bool {
+  (output.is_empty() or output.last() == '\n') and are_good_lines(lines_of(output))
+}
+
+// The list has each line's item and copies, and nothing else.
+spec fn holds_exactly(holdings: Holdings, lines: [[u8]]) -> Bool {
+  holdings.size == lines.size and every at, entry in holdings.entry_list() {
+    entry.key.bytes == id_on(lines[at]) and entry.value == copies_on(lines[at])
+  }
+}
+
+pub spec fn is_whole_list(holdings: Holdings, output: [u8]) -> Bool {
+  is_well_formed(output) and holds_exactly(holdings, lines_of(output))
+}
+
+// A converter that prints an item as README.md says is never refused or misread.
+pub proof fn printed_line_reads_back(id: [u8], copies: Copies, ends_with_cr: Bool) {
+  require id.size > 0, every byte in id { '!' <= byte <= '~' }
+
+  spec line = id + ['\t'] + decimal(copies) + (if ends_with_cr { ['\r'] } else { [] })
+  claim is_good_line(line) and id_on(line) == id and copies_on(line) == copies
+
+  number_reads_back(copies, 0)
+}
+
 // Ids are compared exactly, so they can't hold anything that is invisible or has two spellings.
 fn is_item_id(id: [u8]) -> Bool { not id.is_empty() and id.all(byte => '!' <= byte <= '~') }
 
 fn parse_line(line: [u8]) -> Line {
+  claim (result is :entry(_, _)) == is_good_line(line)
+  claim if result is :entry(item, copies) {
+    item.bytes == id_on(line) and copies == copies_on(line)
+  }
+
   (id, some(digits)) = (line.strip_suffix("\r") else line).cut('\t') else return :flawed(:no_tab)
   item = id.utf8() else return :flawed(:bad_item)
   if not is_item_id(item) { return :flawed(:bad_item) }
@@ -32,13 +95,22 @@ fn parse_line(line: [u8]) -> Line {
 
 // Returns the list on these lines, which have line endings between them and none at the end.
 fn parse_lines(text: [u8]) -> Holdings {
-  spec lines = text.split('\n').remaining()
+  spec lines = text.parts('\n')
+  claim succeeds == are_good_lines(lines)
   claim if succeeds { holds_exactly(result, lines) }
+
+  // The staff are sent to the first line that is wrong.
+  claim if fails Malformed { line_number, .. } {
+    1 <= line_number <= lines.size
+      and are_good_lines(lines[..line_number - 1])
+      and not are_good_lines(lines[..line_number])
+  }
 
   var holdings = Holdings()
   for line in text.split('\n') {
     // Each line adds one item, so the list is exactly the first `holdings.size` lines.
     invariant holdings.size <= lines.size and _rest.remaining() == lines[holdings.size..]
+    invariant are_good_lines(lines[..holdings.size])
     invariant holds_exactly(holdings, lines[..holdings.size])
 
     line_number = holdings.size + 1
@@ -54,21 +126,9 @@ fn parse_lines(text: [u8]) -> Holdings {
   holdings
 }
 
-// Every line parses and is in the list, and the list has nothing else.
-spec fn holds_exactly(holdings: Holdings, lines: [[u8]]) -> Bool {
-  holdings.size == lines.size and every line in lines {
-    parse_line(line) is :entry(item, copies) and holdings.get(item) == copies
-  }
-}
-
-pub spec fn is_whole_list(holdings: Holdings, output: [u8]) -> Bool {
-  if output.is_empty() { return holdings.is_empty() }
-  output.last() == '\n'
-    and holds_exactly(holdings, output[..output.size - 1].split('\n').remaining())
-}
-
 // Returns the whole list, or fails with a line that is wrong.
 pub fn parse(output: [u8]) -> Holdings {
+  claim succeeds == is_well_formed(output)
   claim if succeeds { is_whole_list(result, output) }
 
   if output.is_empty() { return Holdings() }

@@ -11,6 +11,8 @@ test "lines end with LF or CR LF" {
     == Holdings.of_pairs([("isbn:1", 2), ("b", 0), ("c", 4294967295)])
 }
 
+test "copies may have leading zeros" { expect parse("a\t010\n")["a"] == 10 }
+
 test "no output is an empty list" { expect parse("").is_empty() }
 
 test "one bad line refuses the whole output" {
