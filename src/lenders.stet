@@ -50,10 +50,15 @@ fn Slot.fill(take self, outcome: Outcome) -> Standing {
   }
 }
 
+pub spec fn is_good_run(outcome: Outcome) -> Bool {
+  outcome is :printed(output) and feed.is_well_formed(output)
+}
+
 spec fn follows_from(standing: Standing, outcome: Outcome, last_good: GoodList?) -> Bool {
   match standing {
     :fresh(holdings) => outcome is :printed(output) and feed.is_whole_list(holdings, output)
-    :stale(problem, kept) => identical(kept, last_good)
+    :stale(problem, kept) => not is_good_run(outcome)
+      and identical(kept, last_good)
       and (outcome == :failed(problem) or (outcome is :printed(_) and problem is :malformed(_)))
   }
 }
@@ -61,7 +66,7 @@ spec fn follows_from(standing: Standing, outcome: Outcome, last_good: GoodList?)
 pub fn settle(outcomes: Map<Text, Outcome>, last_good: LastGood) -> Standings {
   claim every name: Text { result.has(name) == outcomes.has(name) }
 
-  // A lender has either all of its own converter's output or its own last good list.
+  // A lender has all of its own converter's output if that's good, or else its own last good list.
   claim every name, standing in result {
     follows_from(standing, outcomes[name], last_good.get(name))
   }
@@ -77,6 +82,9 @@ pub fn settle(outcomes: Map<Text, Outcome>, last_good: LastGood) -> Standings {
 
 // Returns the lists that the next run may fall back on.
 pub fn remember(standings: Standings, tonight: Date) -> LastGood {
+  // A lender that has left is forgotten.
+  claim every name, _ in result { standings.has(name) }
+
   // Only a good run changes a lender's list or its night.
   claim every name, standing in standings {
     match standing {
