@@ -34,13 +34,25 @@ pub data Availability {
   items: Items,
 }
 
-pub fn describe(standing: Standing, tonight: Date) -> Lender {
-  claim (result.status is :fresh) == (standing is :fresh(_))
-  claim if standing is :stale(_, some(kept)) and kept.night.day_number() <= tonight.day_number() {
-    result.last_good_night == kept.night
-      and result.age_nights is some(age)
-      and age == tonight.day_number() - kept.night.day_number()
+// The entry gives the night of the last good run, if there was one, and the nights since then.
+pub spec fn is_dated(lender: Lender, last_good: Date?, tonight: Date) -> Bool {
+  lender.last_good_night == last_good
+    and if last_good is some(night) and night.day_number() <= tonight.day_number() {
+      lender.age_nights is some(age) and age == tonight.day_number() - night.day_number()
+    } else {
+      lender.age_nights is none
+    }
+}
+
+spec fn is_described(lender: Lender, standing: Standing, tonight: Date) -> Bool {
+  match standing {
+    :fresh(_) => lender.status is :fresh and is_dated(lender, tonight, tonight)
+    :stale(_, kept) => lender.status is :stale and is_dated(lender, kept?.night, tonight)
   }
+}
+
+fn describe(standing: Standing, tonight: Date) -> Lender {
+  claim is_described(result, standing, tonight)
 
   match standing {
     :fresh(_) => Lender { status: :fresh, last_good_night: tonight, age_nights: 0 }
@@ -132,6 +144,8 @@ fn add_list(
     )
   }
 
+  claim every id, _ in items { (old items).has(id) or copies_in(holdings, id) > 0 }
+
   for id, copies in holdings {
     if copies == 0 { continue }
     items.get_or_insert(id, Item {}).add(Offer { lender, copies, status }, threshold)
@@ -142,6 +156,8 @@ fn merge_items(standings: Standings, threshold: Threshold) -> Items {
   claim every id: Text {
     is_merged(item_or_empty(result, id), id, standings.entry_list(), threshold)
   }
+
+  claim every _, item in result { item.copies > 0 }
 
   var items = Items()
   for name, standing in standings {
@@ -156,11 +172,14 @@ fn merge_items(standings: Standings, threshold: Threshold) -> Items {
 }
 
 pub fn merge(standings: Standings, tonight: Date, threshold: Threshold) -> Availability {
+  claim result.night == tonight and result.easy_to_borrow_copies == threshold
   claim every name: Text { result.lenders.has(name) == standings.has(name) }
-  claim every name, standing in standings { result.lenders[name] == describe(standing, tonight) }
+  claim every name, standing in standings { is_described(result.lenders[name], standing, tonight) }
   claim every id: Text {
     is_merged(item_or_empty(result.items, id), id, standings.entry_list(), threshold)
   }
+
+  claim every _, item in result.items { item.copies > 0 }
 
   // Nobody is told that an item is easy to borrow unless a lender confirmed a copy tonight.
   claim every id, item in result.items {
