@@ -3,6 +3,9 @@ import time { Date }
 import zone
 
 pub fn night_at(local: zone.LocalTime) -> Date {
+  // It's the date on the wall clock twelve hours earlier.
+  claim result.day_number() == (local.date.day_number() * 24 + local.time.hour - 12).floor_div(24)
+
   if local.time.hour >= 12 { return local.date }
   local.date.plus_days(-1) else panic("the clock is within the calendar")
 }
