@@ -95,7 +95,7 @@ fn Pool.advance(edit self, max_output_bytes: Int) {
 
 // Runs each converter in `folder`. The outcomes are in the config's order.
 pub fn run_all(setup: Config, folder: Path) -> Runs {
-  claim every name: Text { result.outcomes.has(name) == setup.lenders.has(name) }
+  claim result.outcomes.keys() == setup.lenders.keys()
 
   var pool = Pool {}
   for name, converter in setup.lenders {

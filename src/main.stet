@@ -6,14 +6,16 @@ import cli
 import io
 import settings
 import system
+import time { Date }
 import zone
 import ./availability
 import ./config { Config }
-import ./converters
-import ./lenders
+import ./converters { Runs }
+import ./lenders { LastGood }
 import ./nights
 import ./outputs
 import ./report
+import ./rules
 
 // Runs each lender's converter, and merges their lists into one availability file.
 data Options {
@@ -28,6 +30,14 @@ const not_finished: u8 = 2
 const report_lost: u8 = 3
 
 fn gather(folder: Path) -> u8 {
+  // The night is concluded from just what was read and run.
+  claim before conclude(_, setup, runs, last_good, tonight) {
+    (last settings.json_file<Config> returned read_setup and identical(read_setup, setup))
+      and (last converters.run_all returned ended and identical(ended, runs))
+      and (last outputs.load_last_good returned loaded and identical(loaded, last_good))
+      and last nights.night_at returned tonight
+  }
+
   setup = settings.json_file<Config>("{folder}/lenders.json")
   out: Path = "{folder}/out"
   _lock = outputs.lock(out)
@@ -35,6 +45,15 @@ fn gather(folder: Path) -> u8 {
   last_good = outputs.load_last_good(out)
 
   runs = converters.run_all(setup, folder)
+  conclude(out, setup, runs, last_good, tonight)
+}
+
+// Saves, publishes and reports the night, and returns the exit code.
+fn conclude(out: Path, setup: Config, runs: Runs, last_good: LastGood, tonight: Date) -> u8 {
+  proved require runs.outcomes.keys() == setup.lenders.keys()
+  spec night = rules.Night { setup, outcomes: runs.outcomes, last_good, date: tonight }
+  claim before outputs.save_last_good(_, saved) { night.saves(saved) }
+
   standings = lenders.settle(runs.outcomes, last_good)
 
   // The lists are saved first, so that none is published and then forgotten in a crash.
