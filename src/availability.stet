@@ -65,15 +65,15 @@ fn describe(standing: Standing, tonight: Date) -> Lender {
   }
 }
 
-spec fn item_or_empty(items: Items, id: Text) -> Item { items.get(id) else Item {} }
+pub spec fn item_or_empty(items: Items, id: Text) -> Item { items.get(id) else Item {} }
 
 spec fn copies_in(holdings: Holdings, id: Text) -> Copies { holdings.get(id) else 0 }
 
-spec fn tonights_copies(standing: Standing, id: Text) -> Copies {
+pub spec fn tonights_copies(standing: Standing, id: Text) -> Copies {
   if standing is :fresh(holdings) { copies_in(holdings, id) } else { 0 }
 }
 
-spec fn shown_copies(standing: Standing, id: Text) -> Copies {
+pub spec fn shown_copies(standing: Standing, id: Text) -> Copies {
   if standing is :stale(_, some(kept)) {
     copies_in(kept.holdings, id)
   } else {
@@ -81,12 +81,16 @@ spec fn shown_copies(standing: Standing, id: Text) -> Copies {
   }
 }
 
-spec fn offers(lender: Text, copies: Copies, status: Status) -> [Offer] {
-  if copies == 0 { [] } else { [Offer { lender, copies, status }] }
+pub spec fn offers(all: [MapEntry<Text, Standing>], id: Text) -> [Offer] {
+  all.flat_map(lender => {
+    copies = shown_copies(lender.value, id)
+    status: Status = if lender.value is :fresh(_) { :fresh } else { :stale }
+    if copies == 0 { [] } else { [Offer { lender: lender.key, copies, status }] }
+  })
 }
 
 // What the file has to say about one item, given these lenders.
-spec fn is_merged(
+pub spec fn is_merged(
   item: Item,
   id: Text,
   all: [MapEntry<Text, Standing>],
@@ -95,13 +99,7 @@ spec fn is_merged(
   item.copies == all.sum(lender => shown_copies(lender.value, id))
     and item.fresh_copies == all.sum(lender => tonights_copies(lender.value, id))
     and item.easy_to_borrow == (item.fresh_copies >= threshold)
-    and item.lenders == all.flat_map(
-      lender => offers(
-        lender.key,
-        shown_copies(lender.value, id),
-        if lender.value is :fresh(_) { :fresh } else { :stale },
-      )
-    )
+    and item.lenders == offers(all, id)
 }
 
 fn Item.add(edit self, take offer: Offer, threshold: Threshold) {
@@ -171,15 +169,24 @@ fn merge_items(standings: Standings, threshold: Threshold) -> Items {
   items
 }
 
-pub fn merge(standings: Standings, tonight: Date, threshold: Threshold) -> Availability {
-  claim result.night == tonight and result.easy_to_borrow_copies == threshold
-  claim every name: Text { result.lenders.has(name) == standings.has(name) }
-  claim every name, standing in standings { is_described(result.lenders[name], standing, tonight) }
-  claim every id: Text {
-    is_merged(item_or_empty(result.items, id), id, standings.entry_list(), threshold)
-  }
+pub spec fn is_merge_of(
+  file: Availability,
+  standings: Standings,
+  tonight: Date,
+  threshold: Threshold,
+) -> Bool {
+  file.night == tonight
+    and file.easy_to_borrow_copies == threshold
+    and (every name: Text { file.lenders.has(name) == standings.has(name) })
+    and (every name, standing in standings { is_described(file.lenders[name], standing, tonight) })
+    and (every id: Text {
+      is_merged(item_or_empty(file.items, id), id, standings.entry_list(), threshold)
+    })
+    and every _, item in file.items { item.copies > 0 }
+}
 
-  claim every _, item in result.items { item.copies > 0 }
+pub fn merge(standings: Standings, tonight: Date, threshold: Threshold) -> Availability {
+  claim is_merge_of(result, standings, tonight, threshold)
 
   // Nobody is told that an item is easy to borrow unless a lender confirmed a copy tonight.
   claim every id, item in result.items {

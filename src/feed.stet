@@ -66,6 +66,19 @@ pub spec fn is_whole_list(holdings: Holdings, output: [u8]) -> Bool {
   is_well_formed(output) and holds_exactly(holdings, lines_of(output))
 }
 
+pub spec fn copies_printed(output: [u8], id: Text) -> Int {
+  if lines_of(output).first_where(line => id_on(line) == id.bytes) is some(line) {
+    copies_on(line)
+  } else {
+    0
+  }
+}
+
+pub proof fn list_has_copies_printed(holdings: Holdings, output: [u8], id: Text) {
+  require is_whole_list(holdings, output)
+  claim (holdings.get(id) else 0) == copies_printed(output, id)
+}
+
 // A converter that prints an item as README.md says is never refused or misread.
 pub proof fn printed_line_reads_back(id: [u8], copies: Copies, ends_with_cr: Bool) {
   require id.size > 0, every byte in id { '!' <= byte <= '~' }

@@ -54,7 +54,7 @@ pub spec fn is_good_run(outcome: Outcome) -> Bool {
   outcome is :printed(output) and feed.is_well_formed(output)
 }
 
-spec fn follows_from(standing: Standing, outcome: Outcome, last_good: GoodList?) -> Bool {
+pub spec fn follows_from(standing: Standing, outcome: Outcome, last_good: GoodList?) -> Bool {
   match standing {
     :fresh(holdings) => outcome is :printed(output) and feed.is_whole_list(holdings, output)
     :stale(problem, kept) => not is_good_run(outcome)
@@ -64,7 +64,7 @@ spec fn follows_from(standing: Standing, outcome: Outcome, last_good: GoodList?)
 }
 
 pub fn settle(outcomes: Map<Text, Outcome>, last_good: LastGood) -> Standings {
-  claim every name: Text { result.has(name) == outcomes.has(name) }
+  claim result.keys() == outcomes.keys()
 
   // A lender has all of its own converter's output if that's good, or else its own last good list.
   claim every name, standing in result {

@@ -53,12 +53,15 @@ fn conclude(out: Path, setup: Config, runs: Runs, last_good: LastGood, tonight: 
   proved require runs.outcomes.keys() == setup.lenders.keys()
   spec night = rules.Night { setup, outcomes: runs.outcomes, last_good, date: tonight }
   claim before outputs.save_last_good(_, saved) { night.saves(saved) }
+  claim before outputs.publish(_, file) { night.publishes(file) }
 
   standings = lenders.settle(runs.outcomes, last_good)
 
   // The lists are saved first, so that none is published and then forgotten in a crash.
   outputs.save_last_good(out, lenders.remember(standings, tonight))
-  outputs.publish(out, availability.merge(standings, tonight, setup.easy_to_borrow_copies))
+  merged = availability.merge(standings, tonight, setup.easy_to_borrow_copies)
+  proof rules.merge_follows_rules(night, standings, merged)
+  outputs.publish(out, merged)
 
   io.write_stdout(report.write(standings, runs.last_errors, tonight)) catch e {
     return io.report(report_lost, "gather: the file was published, but the report was lost: {e}")

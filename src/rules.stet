@@ -1,9 +1,11 @@
 // What a whole night has to save and publish. These rules are stated from the night's inputs alone,
 // so they don't depend on how the steps between are divided. Nothing here runs.
+part rules_proofs
+
 import time { Date }
 import ./availability { Availability, Item, Offer, Status }
 import ./config { Config }
-import ./feed { Copies }
+import ./feed
 import ./lenders { LastGood, Outcome, Standing, Standings }
 
 pub spec data Night { setup: Config, outcomes: Map<Text, Outcome>, last_good: LastGood, date: Date }
@@ -31,4 +33,56 @@ pub spec fn Night.saves(self, saved: LastGood) -> Bool {
       identical(saved.get(name), @last_good.get(name))
     }
   }
+}
+
+spec fn Night.status(self, name: Text) -> Status {
+  if @is_fresh(name) { :fresh } else { :stale }
+}
+
+spec fn Night.last_good_night(self, name: Text) -> Date? {
+  if @is_fresh(name) { @date } else { @last_good.get(name)?.night }
+}
+
+spec fn Night.fresh_copies(self, name: Text, id: Text) -> Int {
+  if @good_output(name) is some(output) { feed.copies_printed(output, id) } else { 0 }
+}
+
+spec fn Night.stale_copies(self, name: Text, id: Text) -> Int {
+  if @is_fresh(name) { return 0 }
+  kept = @last_good.get(name) else return 0
+  kept.holdings.get(id) else 0
+}
+
+spec fn Night.copies(self, name: Text, id: Text) -> Int {
+  @fresh_copies(name, id) + @stale_copies(name, id)
+}
+
+// The offers are from those of these lenders that have a copy, once each and in order.
+spec fn Night.lists(self, id: Text, names: [Text], offers: [Offer]) -> Bool {
+  offers.map(offer => offer.lender) == names.filter(name => @copies(name, id) > 0)
+    and every offer in offers {
+      offer.copies == @copies(offer.lender, id) and offer.status == @status(offer.lender)
+    }
+}
+
+spec fn Night.shows(self, id: Text, item: Item) -> Bool {
+  names = @setup.lenders.keys()
+  item.copies == names.sum(name => @copies(name, id))
+    and item.fresh_copies == names.sum(name => @fresh_copies(name, id))
+    and item.easy_to_borrow == (item.fresh_copies >= @setup.easy_to_borrow_copies)
+    and @lists(id, names, item.lenders)
+}
+
+pub spec fn Night.publishes(self, file: Availability) -> Bool {
+  file.night == @date
+    and file.easy_to_borrow_copies == @setup.easy_to_borrow_copies
+    and (every name: Text { file.lenders.has(name) == @setup.lenders.has(name) })
+    and (every name, lender in file.lenders {
+      lender.status == @status(name)
+        and availability.is_dated(lender, @last_good_night(name), @date)
+    })
+    and (every id: Text {
+      file.items.has(id) == any name, _ in @setup.lenders { @copies(name, id) > 0 }
+    })
+    and every id, item in file.items { @shows(id, item) }
 }

@@ -1,0 +1,75 @@
+// Why settling each lender and then merging publishes what the rules ask for.
+part of rules
+
+spec fn Night.gives(self, name: Text, standing: Standing) -> Bool {
+  @outcomes.get(name) is some(outcome)
+    and lenders.follows_from(standing, outcome, @last_good.get(name))
+}
+
+proof fn status_follows_rules(night: Night, name: Text, standing: Standing) {
+  require night.gives(name, standing)
+  claim (standing is :fresh(_)) == night.is_fresh(name)
+}
+
+proof fn copies_follow_rules(night: Night, name: Text, standing: Standing, id: Text) {
+  require night.gives(name, standing)
+  claim availability.tonights_copies(standing, id) == night.fresh_copies(name, id)
+  claim availability.shown_copies(standing, id) == night.copies(name, id)
+
+  if standing is :fresh(holdings) and night.good_output(name) is some(output) {
+    feed.list_has_copies_printed(holdings, output, id)
+  }
+}
+
+proof fn offers_follow_rules(night: Night, all: [MapEntry<Text, Standing>], id: Text) {
+  require every entry in all { night.gives(entry.key, entry.value) }
+  claim night.lists(id, all.map(entry => entry.key), availability.offers(all, id))
+
+  if all.last() is some(entry) {
+    offers_follow_rules(night, all[..all.size - 1], id)
+    copies_follow_rules(night, entry.key, entry.value, id)
+  }
+}
+
+proof fn item_follows_rules(night: Night, standings: Standings, id: Text, item: Item) {
+  require standings.keys() == night.setup.lenders.keys()
+  require every name, standing in standings { night.gives(name, standing) }
+  require availability.is_merged(
+    item,
+    id,
+    standings.entry_list(),
+    night.setup.easy_to_borrow_copies,
+  )
+  claim night.shows(id, item)
+  claim (item.copies > 0) == any name, _ in night.setup.lenders { night.copies(name, id) > 0 }
+
+  offers_follow_rules(night, standings.entry_list(), id)
+  prove every name, standing in standings {
+    availability.tonights_copies(standing, id) == night.fresh_copies(name, id)
+      and availability.shown_copies(standing, id) == night.copies(name, id)
+  } by {
+    copies_follow_rules(night, name, standing, id)
+  }
+}
+
+pub proof fn merge_follows_rules(night: Night, standings: Standings, file: Availability) {
+  require standings.keys() == night.setup.lenders.keys()
+  require every name, standing in standings { night.gives(name, standing) }
+  require availability.is_merge_of(file, standings, night.date, night.setup.easy_to_borrow_copies)
+  claim night.publishes(file)
+
+  prove every name, lender in file.lenders {
+    lender.status == night.status(name)
+      and availability.is_dated(lender, night.last_good_night(name), night.date)
+  } by {
+    status_follows_rules(night, name, standings[name])
+  }
+
+  prove every id: Text {
+    night.shows(id, availability.item_or_empty(file.items, id))
+      and (availability.item_or_empty(file.items, id).copies > 0)
+        == any name, _ in night.setup.lenders { night.copies(name, id) > 0 }
+  } by {
+    item_follows_rules(night, standings, id, availability.item_or_empty(file.items, id))
+  }
+}
