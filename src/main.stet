@@ -3,6 +3,7 @@
 // Runs the converters in FOLDER/lenders.json, and merges their lists into
 // FOLDER/out/availability.json.
 import cli
+import exec
 import io
 import settings
 import system
@@ -24,16 +25,35 @@ data Options {
 
 Options is cli.Cli { folder as "FOLDER" }
 
+// Only `conclude` writes the two files, so no other code can get around its rules.
+claim never uses files except [
+  files.read,
+  exec.start,
+  outputs.lock,
+  outputs.save_last_good,
+  outputs.publish,
+]
+
+claim never uses outputs.save_last_good except [conclude]
+claim never uses outputs.publish except [conclude]
+claim never uses conclude except [gather]
+
 const all_fresh: u8 = 0
 const some_stale: u8 = 1
 const not_finished: u8 = 2
 const report_lost: u8 = 3
 
 fn gather(folder: Path) -> u8 {
+  // The lists are read under the lock, and damaged ones stop the run before any converter starts.
+  claim before outputs.load_last_good(_) { outputs.lock returned _ }
+  claim before converters.run_all(_, _) { outputs.load_last_good returned _ }
+
   // The night is concluded from just what was read and run.
   claim before conclude(_, setup, runs, last_good, tonight) {
     (last settings.json_file<Config> returned read_setup and identical(read_setup, setup))
-      and (last converters.run_all returned ended and identical(ended, runs))
+      and (last converters.run_all(given, _) returned ended
+        and identical(given, setup)
+        and identical(ended, runs))
       and (last outputs.load_last_good returned loaded and identical(loaded, last_good))
       and last nights.night_at returned tonight
   }
@@ -55,9 +75,31 @@ fn conclude(out: Path, setup: Config, runs: Runs, last_good: LastGood, tonight: 
   claim before outputs.save_last_good(_, saved) { night.saves(saved) }
   claim before outputs.publish(_, file) { night.publishes(file) }
 
-  standings = lenders.settle(runs.outcomes, last_good)
+  // Whatever its converter does, a lender that has a list is never left without one.
+  claim before outputs.save_last_good(_, saved) {
+    every name, _ in setup.lenders {
+      if last_good.has(name) { saved.has(name) }
+    }
+  }
 
   // The lists are saved first, so that none is published and then forgotten in a crash.
+  claim before outputs.publish(_, _) { outputs.save_last_good returned _ }
+
+  // The exit codes are README.md's.
+  claim if succeeds { outputs.publish returned _ }
+  claim if succeeds {
+    result
+      == if io.write_stdout failed _ {
+        3
+      } else if every name, _ in setup.lenders { night.is_fresh(name) } {
+        0
+      } else {
+        1
+      }
+  }
+
+  standings = lenders.settle(runs.outcomes, last_good)
+
   outputs.save_last_good(out, lenders.remember(standings, tonight))
   merged = availability.merge(standings, tonight, setup.easy_to_borrow_copies)
   proof rules.merge_follows_rules(night, standings, merged)

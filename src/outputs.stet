@@ -19,6 +19,18 @@ pub fn lock(folder: Path) -> io.Lock {
 
 // A damaged file stops the run, since carrying on would save over every last good list.
 pub fn load_last_good(folder: Path) -> LastGood {
+  // Only a missing file means that there are no lists.
+  claim if succeeds {
+    io.read returned _ or io.read failed io.Error { reason: :missing, .. }
+  }
+
+  // Whatever save_last_good wrote is read back the same.
+  claim every io.read(_, _) returned contents {
+    every lenders: LastGood {
+      if json.spells(contents, Saved { lenders }) { succeeds and result == lenders }
+    }
+  }
+
   path: Path = "{folder}/last-good.json"
   contents = io.read(path) catch io.Error { reason: :missing, .. } { return LastGood() }
   saved = json.decode_saved<Saved>(contents) catch e {
@@ -29,11 +41,19 @@ pub fn load_last_good(folder: Path) -> LastGood {
 }
 
 pub fn save_last_good(folder: Path, take lenders: LastGood) {
+  claim if succeeds { io.save returned _ }
+  claim before io.save(_, contents, durable) {
+    durable and json.spells(contents, Saved { lenders })
+  }
+
   io.save("{folder}/last-good.json", json.encode(Saved { lenders }))
 }
 
 // Each lender and each item has a line to itself, so that grep and diff work on the file.
 pub fn publish(folder: Path, merged: Availability) {
+  claim never uses files except [io.save_with]
+  claim if succeeds { io.save_with returned _ }
+
   io.save_with("{folder}/availability.json", add => {
     add("\{\n\"night\": \"{merged.night}\",\n")
     add("\"easy_to_borrow_copies\": {merged.easy_to_borrow_copies},\n\"lenders\": ")
