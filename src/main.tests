@@ -16,13 +16,21 @@ const two_lenders = `
   `
 
 // Runs a scene that begins at 23:00 UTC on 7 January 2027.
-fn with_gather(scene: fn()) {
-  scenarios.run(main, autostart: false, files: [("network/lenders.json", two_lenders)], () => {
-    move_clock(Moment.from_seconds(1_799_362_800) - Clock.now())
-    prints("ash", "emma\t1\ndune\t2\n")
-    prints("birch", "dune\t1\n")
-    scene()
-  })
+fn with_gather(scene: fn()) { with_gather_under([], scene) }
+
+fn with_gather_under(environment: [Str], scene: fn()) {
+  scenarios.run(
+    main,
+    autostart: false,
+    settings: environment,
+    files: [("network/lenders.json", two_lenders)],
+    () => {
+      move_clock(Moment.from_seconds(1_799_362_800) - Clock.now())
+      prints("ash", "emma\t1\ndune\t2\n")
+      prints("birch", "dune\t1\n")
+      scene()
+    },
+  )
 }
 
 fn prints(lender: Str, output: Str, code: Int = 0) {
@@ -67,6 +75,37 @@ test "a failing lender's list ages, even over nights with no run" {
       )
       expect published().contains(`"dune": {"copies":3,"fresh_copies":2,"easy_to_borrow":false`)
     }
+  })
+}
+
+test "the night changes at noon in the local time zone" {
+  // Each has the wait from 23:00 UTC to the next local noon, and the night that ends then.
+  (time_zone, until_noon, night, next_night) = each(
+    ("UTC", 13h, "2027-01-07", "2027-01-08"),
+    ("EST5EDT,M3.2.0,M11.1.0", 18h, "2027-01-07", "2027-01-08"),
+    ("<+0545>-5:45", 7h + 15m, "2027-01-07", "2027-01-08"),
+    ("<+14>-14", 23h, "2027-01-08", "2027-01-09"),
+    ("<-12>12", 1h, "2027-01-06", "2027-01-07"),
+  )
+  with_gather_under(["TZ={time_zone}"], () => {
+    expect run_command("network").stdout == "Night of {night}: 2 fresh, 0 stale.\n"
+    prints("birch", "", code: 1)
+    for (wait, tonight, age) in [(until_noon - 1m, night, 0), (1m, next_night, 1)] {
+      move_clock(wait)
+      expect run_command("network").stdout.starts_with("Night of {tonight}: 1 fresh, 1 stale.")
+      file = json.parse(published())
+      expect file.at("night").text() == tonight
+      expect file.at("lenders").at("birch").at("last_good_night").text() == night
+      expect file.at("lenders").at("birch").at("age_nights").int() == age
+    }
+  })
+}
+
+test "an unknown time zone runs nothing, and isn't taken as UTC" {
+  with_gather_under(["TZ=Nowhere/Land"], () => {
+    ended = run_command("network")
+    expect ended.exit_code == 2 and ended.stderr.contains("no such time zone")
+    expect Exec.calls.is_empty()
   })
 }
 
