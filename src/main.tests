@@ -1,4 +1,5 @@
 // These tests run the real main on a simulated machine, with scripted converters.
+import arrays
 import exec { Script }
 import json
 import server/scenarios {
@@ -181,18 +182,18 @@ test "whatever fails or is killed, the file is whole and no good list is lost" {
     is_fresh = published().contains(`"copies":8`)
     if published() != yesterdays_file {
       ash = if is_fresh {
-        Modeled { is_fresh, copies: [8, 7], age: 0 }
+        Modeled { is_fresh, copies: [8, 7, 0, 0], age: 0 }
       } else {
-        Modeled { copies: [2, 1], age: 1 }
+        Modeled { copies: [2, 1, 0, 0], age: 1 }
       }
 
       birch = if published().contains(`"birch": {"status":"fresh"`) {
-        Modeled { is_fresh: true, copies: [1, 0], age: 0 }
+        Modeled { is_fresh: true, copies: [1, 0, 0, 0], age: 0 }
       } else {
-        Modeled { copies: [1, 0], age: 1 }
+        Modeled { copies: [1, 0, 0, 0], age: 1 }
       }
 
-      expect_published([ash, birch])
+      expect_published([("ash", ash), ("birch", birch)], 3)
     }
 
     // The new list may have been saved without being published, but not the other way round.
@@ -200,68 +201,108 @@ test "whatever fails or is killed, the file is whole and no good list is lost" {
     prints("ash", "", code: 1)
     expect run_command("network").exit_code == 1
     ash = if is_fresh or published().contains(`"copies":8`) {
-      Modeled { copies: [8, 7], age: 1 }
+      Modeled { copies: [8, 7, 0, 0], age: 1 }
     } else {
-      Modeled { copies: [2, 1], age: 2 }
+      Modeled { copies: [2, 1, 0, 0], age: 2 }
     }
 
-    expect_published([ash, Modeled { is_fresh: true, copies: [1, 0], age: 0 }])
+    birch = Modeled { is_fresh: true, copies: [1, 0, 0, 0], age: 0 }
+    expect_published([("ash", ash), ("birch", birch)], 3)
   })
 }
 
 // The rest of this file compares the program with a model that is written from the spec.
 
 type Few = Int where 0 <= it <= 3
-type Ending = finishes | crashes | hangs | garbles | stops_mid_line
+type Fault = crashes | hangs | garbles | stops_mid_line | repeats | floods
 
-// What a converter does on one night. It prints these copies of each title before it ends.
-data Plan { copies: [Few; 2], ending: Ending }
-data Night { nights_passed: Few, plans: [Plan; 2] }
+// What a converter does on one night. It prints these copies of each title before any fault.
+data Plan { copies: [Few; 4], fault: Fault? }
+
+// With 0 the gather runs again on the same night, and with -1 the clock was set back.
+type NightsPassed = Int where -1 <= it <= 3
+type Threshold = Int where 1 <= it <= 6
+type MaxRunning = Int where 1 <= it <= 4
+
+// The config is written anew each night. It begins with the lender at `first`, and leaves out the
+// one at `absent`.
+data Night {
+  nights_passed: NightsPassed,
+  threshold: Threshold,
+  max_running: MaxRunning,
+  first: Few,
+  absent: Few?,
+  plans: [Plan; 4],
+}
+
 type Week = List<Night> where it.size <= 7
 
-const names: List<Text> = ["ash", "birch"]
-const titles: List<Text> = ["dune", "emma"]
+const names: List<Text> = ["ash", "birch", `St "Elm" \ Annex`, "Érable"]
+const titles: List<Text> = ["dune", "emma", `"Dune"`, `\u0064une\`]
+
+// The positions in `names` of tonight's lenders, in the config's order.
+fn Night.lenders(self) -> List<Int> {
+  List.filled_by(names.size, i => (@first + i) % names.size).filter(i => @absent != i)
+}
+
+fn Night.config(self) -> Text {
+  entries = @lenders().map(i => "{json.quote(names[i])}: \{\"command\": [\"convert-{i}\"]}")
+  """
+    \{
+      "easy_to_borrow_copies": {@threshold}, "timeout_seconds": 60, "max_output_bytes": 1000,
+      "max_running": {@max_running}, "lenders": \{{entries.join(", ")}}
+    }
+    """
+}
 
 fn Plan.script(self) -> Script {
-  lines = "emma\t{@copies[1]}\ndune\t{@copies[0]}\n"
-  match @ending {
-    :finishes => Script { steps: [:stdout(lines)] }
+  var lines = ""
+  for t, title in reverse titles { lines.add("{title}\t{@copies[t]}\n") }
+  fault = @fault else return Script { steps: [:stdout(lines)] }
+  match fault {
     :crashes => Script { steps: [:stdout(lines)], code: 1 }
     :hangs => Script { steps: [:stdout(lines), :sleep(1h)] }
     :garbles => Script { steps: [:stdout(lines + "oops\n")] }
     :stops_mid_line => Script { steps: [:stdout(lines.trim_end())] }
+    :repeats => Script { steps: [:stdout(lines + "dune\t1\n")] }
+    :floods => Script { steps: [:stdout(lines), :stdout("{"x".repeat(1000)}\t1\n")] }
   }
 }
 
-// A lender's last good list. `age` is none until it has one.
-data Modeled { is_fresh: Bool = false, copies: [Int; 2] = [0, 0], age: Int? = none }
+// A lender's last good list. `age` is none until it has one, and negative if it's from the future.
+data Modeled { is_fresh: Bool = false, copies: [Int; 4] = [0; 4], age: Int? = none }
 
 fn Modeled.status(self) -> Str {
   if @is_fresh { "fresh" } else { "stale" }
 }
 
-fn expect_published(model: [Modeled]) {
+// `model` has each lender's name and list, in the config's order.
+fn expect_published(model: [(Text, Modeled)], threshold: Int) {
   file = json.parse(published())
-  expect file.at("lenders").entries().count() == names.size
-  for i, name in names {
-    expect file.at("lenders").at(name).at("status").text() == model[i].status()
-    expect file.at("lenders").at(name).at("age_nights").opt_int() == model[i].age
+  tonight = Date.parse(file.at("night").text()) else panic("the night is a date")
+  expect file.at("easy_to_borrow_copies").int() == threshold
+  expect file.at("lenders").entries().count() == model.size
+  for (name, lender) in model {
+    entry = file.at("lenders").at(name)
+    last_good_night = lender.age.map(age => "{tonight.plus_days(-age) else panic("that's a date")}")
+    expect entry.at("status").text() == lender.status()
+    expect entry.at("last_good_night").opt_text() == last_good_night
+    expect entry.at("age_nights").opt_int()
+      == if lender.age is some(age) and age < 0 { none } else { lender.age }
   }
 
   var items = 0
   for t, title in titles {
-    offers = names.filter_map(name => {
-      lender = model[try names.find(name)]
-      if lender.copies[t] == 0 { none } else { "{name} {lender.copies[t]} {lender.status()}" }
-    })
-
+    offers = model
+      .filter(((_, lender)) => lender.copies[t] > 0)
+      .map(((name, lender)) => "{name} {lender.copies[t]} {lender.status()}")
     if offers.is_empty() { continue }
     items += 1
     item = file.at("items").at(title)
-    fresh_copies = model.filter(lender => lender.is_fresh).sum(lender => lender.copies[t])
-    expect item.at("copies").int() == model.sum(lender => lender.copies[t])
+    fresh_copies = model.sum(((_, lender)) => if lender.is_fresh { lender.copies[t] } else { 0 })
+    expect item.at("copies").int() == model.sum(((_, lender)) => lender.copies[t])
     expect item.at("fresh_copies").int() == fresh_copies
-    expect item.at("easy_to_borrow").bool() == (fresh_copies >= 3)
+    expect item.at("easy_to_borrow").bool() == (fresh_copies >= threshold)
     expect offers == item.at("lenders")
       .items()
       .map(
@@ -274,23 +315,34 @@ fn expect_published(model: [Modeled]) {
 
 test "any week of nights matches the model" (week: Week) {
   with_gather(() => {
-    var model = [Modeled {}, Modeled {}]
+    var lists = [Modeled {}, Modeled {}, Modeled {}, Modeled {}]
     for night in week {
-      move_clock(24h * night.nights_passed)  // With 0, it runs again on the same night.
+      move_clock(24h * night.nights_passed)
+      write_file("network/lenders.json", night.config())
       for i, plan in night.plans {
-        Exec.register(names[i], plan.script())
-        model[i] = if plan.ending is :finishes {
-          Modeled { is_fresh: true, copies: [plan.copies[0], plan.copies[1]], age: 0 }
+        Exec.register("convert-{i}", plan.script())
+        lists[i] = if night.absent == i {
+          Modeled {}
+        } else if plan.fault is none {
+          Modeled { is_fresh: true, copies: arrays.map(plan.copies, n => Int(n)), age: 0 }
         } else {
           Modeled {
-            copies: model[i].copies,
-            age: model[i].age.map(age => age + night.nights_passed),
+            copies: lists[i].copies,
+            age: lists[i].age.map(age => age + night.nights_passed),
           }
         }
       }
 
-      expect run_command("network").exit_code == if model.all(m => m.is_fresh) { 0 } else { 1 }
-      expect_published(model)
+      model = night.lenders().map(i => (names[i], lists[i]))
+      fresh = model.count(((_, lender)) => lender.is_fresh)
+      ended = run_command("network")
+      expect ended.exit_code == if fresh == model.size { 0 } else { 1 }
+      expect ended.stdout.contains(": {fresh} fresh, {model.size - fresh} stale.\n")
+      for (name, lender) in model {
+        expect ended.stdout.contains("\n{name}: ") != lender.is_fresh
+      }
+
+      expect_published(model, night.threshold)
     }
   })
 }
