@@ -21,6 +21,13 @@ pub data Runs { outcomes: Map<Text, Outcome> = Map(), last_errors: Map<Text, Tex
 type Capture { time_limit: Duration, output: List<u8>? = some([]), error_tail: List<u8> = [] }
 
 fn Capture.add_output(edit self, bytes: [u8], max_bytes: Int) {
+  // Output is kept whole up to the limit. Past that, none of it is, so it's never just cut short.
+  claim if old @output is some(had) and had.size + bytes.size <= max_bytes {
+    @output is some(kept) and kept == had + bytes
+  } else {
+    @output is none
+  }
+
   edit output = @output else return
   if bytes.size > max_bytes - output.size { @output = none } else { output.extend(bytes) }
 }

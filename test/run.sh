@@ -57,6 +57,8 @@ expect_stale 'seq 500000 >&2; exit 1' 'exited with code 1'
 expect_text report 'It said: 500000'
 expect_stale 'trap "" TERM; sleep 100 & echo $! > pid; wait' 'timed out after 5s'
 expect_gone
+expect_stale 'trap "exit 0" TERM; yes >&2 & wait' 'timed out after 5s'
+expect_stale 'kill 0' 'was killed by signal 15'  # This reaches only its own process group.
 expect_stale 'sleep 100 & echo $! > pid' 'left a process running'
 expect_gone
 
