@@ -85,8 +85,6 @@ pub proof fn printed_line_reads_back(id: [u8], copies: Copies, ends_with_cr: Boo
 
   spec line = id + ['\t'] + decimal(copies) + (if ends_with_cr { ['\r'] } else { [] })
   claim is_good_line(line) and id_on(line) == id and copies_on(line) == copies
-
-  number_reads_back(copies, 0)
 }
 
 // Ids are compared exactly, so they can't hold anything that is invisible or has two spellings.
@@ -123,7 +121,6 @@ fn parse_lines(text: [u8]) -> Holdings {
   for line in text.split('\n') {
     // Each line adds one item, so the list is exactly the first `holdings.size` lines.
     invariant holdings.size <= lines.size and _rest.remaining() == lines[holdings.size..]
-    invariant are_good_lines(lines[..holdings.size])
     invariant holds_exactly(holdings, lines[..holdings.size])
 
     line_number = holdings.size + 1

@@ -16,6 +16,7 @@ proof fn copies_follow_rules(night: Night, name: Text, standing: Standing, id: T
   claim availability.tonights_copies(standing, id) == night.fresh_copies(name, id)
   claim availability.shown_copies(standing, id) == night.copies(name, id)
 
+  // The merge reads a fresh lender's parsed list, while the rules read its converter's bytes.
   if standing is :fresh(holdings) and night.good_output(name) is some(output) {
     feed.list_has_copies_printed(holdings, output, id)
   }
