@@ -69,16 +69,28 @@ fn gather(folder: Path) -> u8 {
 }
 
 // Saves, publishes and reports the night, and returns the exit code.
-fn conclude(out: Path, setup: Config, runs: Runs, last_good: LastGood, tonight: Date) -> u8 {
+fn conclude(
+  out: Path,
+  setup: Config,
+  take runs: Runs,
+  take last_good: LastGood,
+  tonight: Date,
+) -> u8 {
   proved require runs.outcomes.keys() == setup.lenders.keys()
-  spec night = rules.Night { setup, outcomes: runs.outcomes, last_good, date: tonight }
+  spec night = rules.Night {
+    setup,
+    outcomes: (old runs).outcomes,
+    last_good: old last_good,
+    date: tonight,
+  }
+
   claim before outputs.save_last_good(_, saved) { night.saves(saved) }
   claim before outputs.publish(_, file) { night.publishes(file) }
 
   // Whatever its converter does, a lender that has a list is never left without one.
   claim before outputs.save_last_good(_, saved) {
     every name, _ in setup.lenders {
-      if last_good.has(name) { saved.has(name) }
+      if night.last_good.has(name) { saved.has(name) }
     }
   }
 
@@ -99,6 +111,10 @@ fn conclude(out: Path, setup: Config, runs: Runs, last_good: LastGood, tonight: 
   }
 
   standings = lenders.settle(runs.outcomes, last_good)
+
+  // These are as large as the lists themselves, so they are freed before anything more is built.
+  _ = take last_good
+  _ = take runs.outcomes
 
   outputs.save_last_good(out, lenders.remember(standings, tonight))
   merged = availability.merge(standings, tonight, setup.easy_to_borrow_copies)
