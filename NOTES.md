@@ -28,5 +28,6 @@
 - A process that is still running 2 seconds after its converter exits is killed, and the lender is stale.
 - Standard error alone doesn't fail a converter. For a stale lender, the report quotes its last line, up to 300 bytes.
 - A damaged last-good.json stops the run before any converter starts, and is left as it is.
+- A time zone that the machine doesn't have stops the run before any converter starts.
 - A run refuses to start while another is using the folder.
 - If the gather is killed, its converters are too. If that's between its two saves, the new lists are kept but not published until the next run.

@@ -66,16 +66,29 @@ A converter prints a line for each item, and exits with 0. A line is the item's 
 `copies` includes stale lenders' copies, and `fresh_copies` doesn't. A night lasts from noon to noon in the machine's time zone (or TZ's), and has its evening's date. Keep out/last-good.json, which holds the lists to fall back on. Ten million lines took about 7 seconds and 2 GB of memory.
 
 ## What's proved
-These are proved of each step, for any input:
-- Every lender in the config gets one outcome, and is then merged once, as fresh or as stale.
-- Output is used only if its converter exited with 0 and all of it was read, its last line is finished, and every line parses. The fresh list then has exactly those lines.
-- A stale lender has its own last good list, and that list and its night are passed on unchanged.
-- An item shows each lender's copies, stale ones included, and is easy to borrow exactly when the fresh ones reach the threshold.
-- A stale list's age is the number of nights from its last good run to tonight, unless that run is dated later than tonight.
+These hold for a whole night, whatever the config, the converters' outcomes and the last good lists are. src/rules.stet states them, and src/feed.stet states the line format apart from its parser.
+- Every lender in the config is published once, and nobody else is.
+- A lender is fresh exactly when its converter succeeded and all of its output is in the line format. Its list then has exactly those lines, and is saved with tonight's date. Otherwise it's stale, and its last good list and that list's night are saved unchanged. No other lender's outcome affects this.
+- No list is saved for a lender that has left the config.
+- A fresh lender has tonight's date and an age of 0. A stale one has the night of its last good run, and the number of nights since. The age is null if that night is after tonight, and both are null if it has had no good run.
+- An item is published exactly when some lender has a copy. It shows each such lender once, with its copies and its status. It's easy to borrow exactly when the fresh copies reach the config's threshold.
+- Nothing is published until the lists are saved. Exit codes 0, 1 and 3 come only after the file is published, and 0 and 1 say correctly whether every lender is fresh.
+
+These are proved of single steps:
+- A converter succeeds exactly when it's reported to have exited with 0, with all of its output read, and it stayed within the size limit. Each piece of output is added whole, or all of the output is discarded.
+- A local date and time belongs to the night that began at the latest noon.
+- What is written to last-good.json reads back as the same lists. A file that can't be read is never taken as a missing one, and the converters start only once the lists are loaded.
+
+The proofs start from the config as it was parsed, the local time, and what the system reports of each converter. They end at the values that go into availability.json, before those become text. They don't say that a run finishes.
+
+## What's checked at run time
+Sums can't overflow, and each converter starts and ends once. If one of those checks failed, the run would stop without publishing.
 
 ## What's only tested
-- What counts as a well-formed line, and that good output is accepted.
-- Collecting each converter's output, the limits on time, size and number, and that one converter can't spoil another's run.
-- Which night it is, the report, and reading and writing the files.
-- That the steps fit together, by comparing the whole command with a model over generated weeks.
+- Reading the config, and which file is read or written.
+- Starting the converters, giving each lender its own converter's output, the limits on time and number, stopping a runaway, and that one converter can't spoil another's run.
+- Finding the local time, in zones on both sides of UTC, and refusing a zone that is unknown.
+- The text of availability.json, by reading it back, with quotes and backslashes in names and ids.
+- The report, and refusing a damaged last-good.json.
+- The whole command, by comparing it with a model over generated weeks. That has four lenders that come and go, four items, a changing threshold and a clock that may be set back.
 - That a kill, a power cut, a failing disk or a second run leaves whole files and loses no good list.
