@@ -1,5 +1,4 @@
 // These tests run the real main on a simulated machine, with scripted converters.
-import arrays
 import exec { Script }
 import json
 import server/scenarios {
@@ -324,7 +323,11 @@ test "any week of nights matches the model" (week: Week) {
         lists[i] = if night.absent == i {
           Modeled {}
         } else if plan.fault is none {
-          Modeled { is_fresh: true, copies: arrays.map(plan.copies, n => Int(n)), age: 0 }
+          Modeled {
+            is_fresh: true,
+            copies: [plan.copies[0], plan.copies[1], plan.copies[2], plan.copies[3]],
+            age: 0,
+          }
         } else {
           Modeled {
             copies: lists[i].copies,
