@@ -82,7 +82,7 @@ These are proved of single steps:
 The proofs start from the config as it was parsed, the local time, and what the system reports of each converter. They end at the values that go into availability.json, before those become text. They don't say that a run finishes.
 
 ## What's checked at run time
-Sums can't overflow, and each converter starts and ends once. If one of those checks failed, the run would stop without publishing.
+The program checks that no sum overflows, and that each converter starts and ends once. If one of those checks failed, the run would stop without publishing.
 
 ## What's only tested
 - Reading the config, and which file is read or written.
