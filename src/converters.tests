@@ -72,3 +72,14 @@ test "the last line of standard error is kept, however much there is" {
   runs = run_lenders(["ash"])
   expect runs.last_errors["ash"] == "no export" and runs.outcomes["ash"] == printed("")
 }
+
+test "a converter that is slow to start doesn't use up another's time" {
+  // Ash needs 50 of its 60 seconds, and can't go on until its output is read.
+  Exec.register("ash", Script {
+    steps: [:stderr("x".repeat(200_000)), :sleep(50s), :stdout("a\t1\n")],
+  })
+
+  Exec.register("birch", Script { steps: [:stdout("b\t2\n")] })
+  runs = simulate(replay: "slow(Exec.spawn, 2, 20s)", () => run_lenders(["ash", "birch"]))
+  expect runs.outcomes.values() == [printed("a\t1\n"), printed("b\t2\n")]
+}
