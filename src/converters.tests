@@ -83,3 +83,50 @@ test "a converter that is slow to start doesn't use up another's time" {
   runs = simulate(replay: "slow(Exec.spawn, 2, 20s)", () => run_lenders(["ash", "birch"]))
   expect runs.outcomes.values() == [printed("a\t1\n"), printed("b\t2\n")]
 }
+
+// The rest of this file checks that what becomes of a converter depends on nothing but itself.
+
+type MaxRunning = u8 where 1 <= it <= 4
+
+// How long a start is held up. The system gives up on one after 30 seconds.
+table Stall | time: Duration {
+  brief     | 1s
+  long      | 25s
+  endless   | 1h
+}
+
+// How long a converter works before it prints. Its limit is 60 seconds.
+table Work      | time: Duration {
+  quick         | 1s
+  just_in_time  | 55s
+  just_too_slow | 65s
+}
+
+// A noisy converter first fills its pipe, so it can't go on unless that is read.
+data Plan { stall: Stall, is_noisy: Bool, work: Work, code: u8 }
+
+fn Plan.script(self, name: Str) -> Script {
+  noise = "x".repeat(if @is_noisy { 70_000 } else { 0 })
+  Script {
+    steps: [:stderr("{noise}\nI am {name}\n"), :sleep(@work.time), :stdout("{name}\t1\n")],
+    code: @code,
+  }
+}
+
+fn Plan.outcome_alone(self, name: Str) -> Outcome {
+  if @stall is :endless { return :failed(:not_started("it's busy")) }
+  if @work is :just_too_slow { return :failed(:timed_out(60s)) }
+  if @code != 0 { return :failed(:exit_code(@code)) }
+  printed("{name}\t1\n")
+}
+
+test "each converter ends as it would alone" (plans: [Plan; 4], max_running: MaxRunning) {
+  names: List<Text> = ["a", "b", "c", "d"]
+  for i, name in names { Exec.register(name, plans[i].script(name)) }
+  stalls = List.filled_by(4, i => "slow(Exec.spawn, {i + 1}, {plans[i].stall.time.seconds()}s)")
+  runs = simulate(replay: stalls.join(", "), () => run_lenders(names, max_running))
+  for i, name in names {
+    expect runs.outcomes[name] == plans[i].outcome_alone(name)
+    expect runs.last_errors[name] == if plans[i].stall is :endless { "" } else { "I am {name}" }
+  }
+}
