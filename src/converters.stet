@@ -1,11 +1,12 @@
 // Runs the lenders' converters side by side, as timed child processes.
 //
-// Output is only collected here. Parsing a long list in this loop would leave the other converters
-// blocked on their pipes while their time ran out.
+// Output is only collected here. Parsing a long list in this loop, or waiting for anything else,
+// would leave the converters blocked on their pipes while their time ran out.
 import children { Children }
 import exec
 import system
-import ./config { Config }
+import tasks
+import ./config { Config, Converter }
 import ./lenders { Outcome, Problem }
 
 // How long a process has before it is killed, once its converter has exited or been sent SIGTERM.
@@ -69,10 +70,18 @@ type Pool {
   ended: Runs = Runs {},
 }
 
-fn Pool.start(edit self, name: Text, command: [Text], time_limit: Duration, folder: Path) {
+fn Pool.start(edit self, name: Text, converter: Converter, setup: Config, folder: Path) {
   // With a tree, nothing that a script started can outlive it.
   options = exec.Start { output: :pipe, error: :pipe, group: :tree(grace), folder }
-  started = exec.start(exec.any_program(command[0], command[1..]), options)
+  program = exec.any_program(converter.command[0], converter.command[1..])
+
+  // A start can be slow, as from a stalled network share, so the others are served until it ends.
+  (_, started) = tasks.race(
+    () => while not tasks.is_canceled() { @advance(setup.max_output_bytes) },
+    () => exec.start(program, options),
+  )
+
+  time_limit = setup.time_limit(converter)
   if not @processes.add(name, started, time_limit, exec.StopOptions { grace }) {
     panic("each lender is started once")
   }
@@ -80,7 +89,7 @@ fn Pool.start(edit self, name: Text, command: [Text], time_limit: Duration, fold
   @captures[name] = Capture { time_limit }
 }
 
-// Waits until a converter writes or ends.
+// Waits until a converter writes or ends, or the task is canceled.
 fn Pool.advance(edit self, max_output_bytes: Int) {
   @processes.wait()
   while @processes.next() is some(event) {
@@ -107,7 +116,7 @@ pub fn run_all(setup: Config, folder: Path) -> Runs {
   var pool = Pool {}
   for name, converter in setup.lenders {
     while pool.captures.size >= setup.max_running { pool.advance(setup.max_output_bytes) }
-    pool.start(name, converter.command, setup.time_limit(converter), folder)
+    pool.start(name, converter, setup, folder)
   }
 
   while not pool.captures.is_empty() { pool.advance(setup.max_output_bytes) }
