@@ -75,3 +75,12 @@ expect_text network/out/availability.json '"dune": {"copies":11,"fresh_copies":1
 birch_runs '(sleep 0.1; printf "dune\t20\n") &'
 gather_exits_with 0
 expect_text network/out/availability.json '"dune": {"copies":22,"fresh_copies":22,'
+
+# If there aren't the file descriptors for max_running converters, the rest wait their turn.
+{
+  printf '{"easy_to_borrow_copies": 3, "timeout_seconds": 60, "max_output_bytes": 1000,'
+  printf '"max_running": 40, "lenders": {'
+  for n in $(seq 39); do printf '"lender-%s": {"command": ["sleep", "0.5"]},' "$n"; done
+  printf '"ash": {"command": ["cat", "ash.tsv"]}}}'
+} > network/lenders.json
+(ulimit -n 100; gather_exits_with 0)
