@@ -130,3 +130,23 @@ test "each converter ends as it would alone" (plans: [Plan; 4], max_running: Max
     expect runs.last_errors[name] == if plans[i].stall is :endless { "" } else { "I am {name}" }
   }
 }
+
+test "a converter that has no room to start waits for another to end" (drawn: [Plan; 4]) {
+  names: List<Text> = ["a", "b", "c", "d"]
+  plans = drawn.map(plan => Plan { ..plan, stall: :brief })
+  for i, name in names { Exec.register(name, plans[i].script(name)) }
+  shortage = "error(Exec.spawn, {each(2..=4)}, failed(too_many))"
+  runs = simulate(replay: shortage, () => run_lenders(names))
+  for i, name in names { expect runs.outcomes[name] == plans[i].outcome_alone(name) }
+}
+
+test "a converter waits for room only while there is another to wait for" {
+  (refusals, expected) =
+    each((2, printed("c\t1\n")), (3, Outcome.failed(:not_started("too many files are open"))))
+  Exec.register("a", Script { steps: [:sleep(10s)] })
+  Exec.register("b", Script { steps: [:sleep(20s)] })
+  Exec.register("c", Script { steps: [:stdout("c\t1\n")] })
+  shortages = List.filled_by(refusals, i => "error(Exec.spawn, {3 + i}, failed(too_many))")
+  runs = simulate(replay: shortages.join(", "), () => run_lenders(["a", "b", "c"]))
+  expect runs.outcomes.values() == [printed(""), printed(""), expected]
+}
