@@ -26,6 +26,7 @@
 - A lender that is removed from the config, or renamed, loses its last good list at the next run. A config with no lenders is refused.
 - A converter's time counts from its own start. When that's up it gets SIGTERM, and SIGKILL 2 seconds later.
 - Converters start one after another, in the config's order. A start that takes over 30 seconds fails, and the lender is stale.
+- If there aren't the file descriptors for `max_running` converters, fewer run at once.
 - A process that is still running 2 seconds after its converter exits is killed, and the lender is stale.
 - Standard error alone doesn't fail a converter. For a stale lender, the report quotes its last line, up to 300 bytes.
 - A damaged last-good.json stops the run before any converter starts, and is left as it is.

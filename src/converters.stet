@@ -6,7 +6,7 @@ import children { Children }
 import exec
 import system
 import tasks
-import ./config { Config, Converter }
+import ./config { Config }
 import ./lenders { Outcome, Problem }
 
 // How long a process has before it is killed, once its converter has exited or been sent SIGTERM.
@@ -65,23 +65,32 @@ fn Capture.finish(take self, ending: exec.RunResult) -> Outcome {
 }
 
 type Pool {
+  max_output_bytes: Int,
   processes: Children<Text> = Children<Text>.new(max_queued_bytes: 0),
   captures: Map<Text, Capture> = Map(),
   ended: Runs = Runs {},
 }
 
-fn Pool.start(edit self, name: Text, converter: Converter, setup: Config, folder: Path) {
+fn Pool.spawn(edit self, command: [Text], folder: Path) -> exec.StartResult {
   // With a tree, nothing that a script started can outlive it.
   options = exec.Start { output: :pipe, error: :pipe, group: :tree(grace), folder }
-  program = exec.any_program(converter.command[0], converter.command[1..])
+  loop {
+    running = @captures.size
 
-  // A start can be slow, as from a stalled network share, so the others are served until it ends.
-  (_, started) = tasks.race(
-    () => while not tasks.is_canceled() { @advance(setup.max_output_bytes) },
-    () => exec.start(program, options),
-  )
+    // A start can be slow, as from a stalled network share, so the others are served until it ends.
+    (_, started) = tasks.race(
+      () => while not tasks.is_canceled() { @advance() },
+      () => exec.start(exec.any_program(command[0], command[1..]), options),
+    )
 
-  time_limit = setup.time_limit(converter)
+    // If the others hold all of the file descriptors, it's tried again once one of them has ended.
+    if running == 0 or started is not :failed(:too_many) { return started }
+    @wait_until_fewer_than(running)
+  }
+}
+
+fn Pool.start(edit self, name: Text, command: [Text], time_limit: Duration, folder: Path) {
+  started = @spawn(command, folder)
   if not @processes.add(name, started, time_limit, exec.StopOptions { grace }) {
     panic("each lender is started once")
   }
@@ -89,13 +98,17 @@ fn Pool.start(edit self, name: Text, converter: Converter, setup: Config, folder
   @captures[name] = Capture { time_limit }
 }
 
+fn Pool.wait_until_fewer_than(edit self, running: Int) {
+  while @captures.size >= running { @advance() }
+}
+
 // Waits until a converter writes or ends, or the task is canceled.
-fn Pool.advance(edit self, max_output_bytes: Int) {
+fn Pool.advance(edit self) {
   @processes.wait()
   while @processes.next() is some(event) {
     match event {
       :output(name, bytes) => {
-        @captures[name].add_output(bytes, max_output_bytes)
+        @captures[name].add_output(bytes, @max_output_bytes)
         if @captures[name].output is none { @processes.stop(name) }
       }
       :error(name, bytes) => @captures[name].add_error(bytes)
@@ -113,13 +126,13 @@ fn Pool.advance(edit self, max_output_bytes: Int) {
 pub fn run_all(setup: Config, folder: Path) -> Runs {
   claim result.outcomes.keys() == setup.lenders.keys()
 
-  var pool = Pool {}
+  var pool = Pool { max_output_bytes: setup.max_output_bytes }
   for name, converter in setup.lenders {
-    while pool.captures.size >= setup.max_running { pool.advance(setup.max_output_bytes) }
-    pool.start(name, converter, setup, folder)
+    pool.wait_until_fewer_than(setup.max_running)
+    pool.start(name, converter.command, setup.time_limit(converter), folder)
   }
 
-  while not pool.captures.is_empty() { pool.advance(setup.max_output_bytes) }
+  while not pool.captures.is_empty() { pool.advance() }
 
   var outcomes = Map<Text, Outcome>()
   for name, _ in setup.lenders {
