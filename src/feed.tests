@@ -35,6 +35,11 @@ test "output that stops inside a line is refused" {
   }
 }
 
+test "output in the wrong format isn't blamed on its last line ending" {
+  expect parse("id,copies\na,1\nb,2") fails Malformed { line_number: 1, flaw: :no_tab }
+  expect parse("a\t1\na\t1\nb\t2") fails Malformed { line_number: 2, flaw: :repeated }
+}
+
 test "a list reads back as it was printed" (list: Map<u16, Copies>) {
   output = list.map((id, copies) => "item-{id}\t{copies}\n").join("")
   expect parse(output) == Holdings.of_pairs(list.map((id, copies) => ("item-{id}", copies)))
