@@ -47,8 +47,9 @@ spec fn are_good_lines(lines: [[u8]]) -> Bool {
   }
 }
 
+// The lines that have an ending.
 spec fn lines_of(output: [u8]) -> [[u8]] {
-  if output.is_empty() { [] } else { output[..output.size - 1].parts('\n') }
+  if output.find_last('\n') is some(end) { output[..end].parts('\n') } else { [] }
 }
 
 pub spec fn is_well_formed(output: [u8]) -> Bool {
@@ -109,8 +110,6 @@ fn parse_lines(text: [u8]) -> Holdings {
   spec lines = text.parts('\n')
   claim succeeds == are_good_lines(lines)
   claim if succeeds { holds_exactly(result, lines) }
-
-  // The staff are sent to the first line that is wrong.
   claim if fails Malformed { line_number, .. } {
     1 <= line_number <= lines.size
       and are_good_lines(lines[..line_number - 1])
@@ -136,10 +135,18 @@ fn parse_lines(text: [u8]) -> Holdings {
   holdings
 }
 
-// Returns the whole list, or fails with a line that is wrong.
+// Returns the whole list, or fails with the first line that is wrong.
 pub fn parse(output: [u8]) -> Holdings {
   claim succeeds == is_well_formed(output)
   claim if succeeds { is_whole_list(result, output) }
+
+  // The staff are sent to the first line that is wrong.
+  spec lines = lines_of(output)
+  claim if fails Malformed { line_number, .. } {
+    1 <= line_number <= lines.size + 1
+      and are_good_lines(lines[..line_number - 1])
+      and (line_number > lines.size or not are_good_lines(lines[..line_number]))
+  }
 
   if output.is_empty() { return Holdings() }
 
