@@ -148,12 +148,16 @@ pub fn parse(output: [u8]) -> Holdings {
       and (line_number > lines.size or not are_good_lines(lines[..line_number]))
   }
 
-  if output.is_empty() { return Holdings() }
-
-  // "12" cut short reads as "1", so only a line ending shows that the last line is whole.
-  if output.last() != '\n' {
-    fail Malformed { line_number: output.count(byte => byte == '\n') + 1, flaw: :unfinished }
+  holdings = if output.find_last('\n') is some(end) {
+    parse_lines(output[..end])
+  } else {
+    Holdings()
   }
 
-  parse_lines(output[..output.size - 1])
+  // "12" cut short reads as "1", so only a line ending shows that the last line is whole.
+  if not output.is_empty() and output.last() != '\n' {
+    fail Malformed { line_number: holdings.size + 1, flaw: :unfinished }
+  }
+
+  holdings
 }
