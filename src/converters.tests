@@ -84,6 +84,19 @@ test "a converter that is slow to start doesn't use up another's time" {
   expect runs.outcomes.values() == [printed("a\t1\n"), printed("b\t2\n")]
 }
 
+fn last_error_after(pieces: [Text]) -> Text {
+  Exec.register("ash", Script { steps: pieces.map(piece => exec.ScriptStep.stderr(piece)) })
+  run_lenders(["ash"]).last_errors["ash"]
+}
+
+test "the last line of standard error isn't pushed out by blank ones" {
+  expect last_error_after(["no export\n", "\n".repeat(400)]) == "no export"
+}
+
+test "a long last line of standard error is cut between characters" {
+  expect last_error_after(["é".repeat(200) + "\n"]) == "é".repeat(150)
+}
+
 // The rest of this file checks that what becomes of a converter depends on nothing but itself.
 
 type MaxRunning = u8 where 1 <= it <= 4
