@@ -97,6 +97,21 @@ test "a long last line of standard error is cut between characters" {
   expect last_error_after(["é".repeat(200) + "\n"]) == "é".repeat(150)
 }
 
+table Filler | text: Str {
+  letter     | "a"
+  accent     | "é"
+  emoji      | "📚"
+  space      | " "
+  blank_line | "\r\n"
+}
+
+test "however standard error arrives, the end of its last line is kept" (runs: List<(Filler, u8)>) {
+  pieces = runs.map(((filler, count)) => filler.text.repeat(Int(count) * 2 + 1))
+  whole = pieces.join("")
+  written = whole.lines().filter(line => not line.is_blank())
+  expect last_error_after(pieces) == (written.last() else "").trim().last_bytes(300).trim()
+}
+
 // The rest of this file checks that what becomes of a converter depends on nothing but itself.
 
 type MaxRunning = u8 where 1 <= it <= 4
