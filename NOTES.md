@@ -28,7 +28,7 @@
 - Converters start one after another, in the config's order. A start that takes over 30 seconds fails, and the lender is stale.
 - If there aren't the file descriptors for `max_running` converters, fewer run at once.
 - A process that is still running 2 seconds after its converter exits is killed, and the lender is stale.
-- Standard error alone doesn't fail a converter. For a stale lender, the report quotes its last line, up to 300 bytes.
+- Standard error alone doesn't fail a converter. For a stale lender, the report quotes its last line that isn't blank, or the last 300 bytes of a longer one.
 - A damaged last-good.json stops the run before any converter starts, and is left as it is.
 - A time zone that the machine doesn't have stops the run before any converter starts.
 - A run refuses to start while another is using the folder.

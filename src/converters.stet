@@ -12,8 +12,11 @@ import ./lenders { Outcome, Problem }
 // How long a process has before it is killed, once its converter has exited or been sent SIGTERM.
 const grace = 2s
 
-// How much is kept of the end of a converter's standard error.
-const error_tail_bytes = 300
+// How much is quoted of the end of a converter's standard error.
+const quoted_bytes = 300
+
+// A cut can leave three bytes of a character, which then fall outside what is quoted.
+const error_tail_bytes = quoted_bytes + 3
 
 // Both are by the lender's name. `last_errors` has the last line that each wrote to standard error.
 pub data Runs { outcomes: Map<Text, Outcome> = Map(), last_errors: Map<Text, Text> = Map() }
@@ -34,12 +37,17 @@ fn Capture.add_output(edit self, bytes: [u8], max_bytes: Int) {
 }
 
 fn Capture.add_error(edit self, bytes: [u8]) {
-  @error_tail = copy concat([@error_tail, bytes]).last_items(error_tail_bytes)
+  // Blank space at the end is cut separately, so that it can't push out the last words.
+  all = concat([@error_tail, bytes])
+  end = all.trim_end().size
+  @error_tail =
+    concat([all[..end].last_items(error_tail_bytes), all[end..].last_items(error_tail_bytes)])
 }
 
 fn Capture.last_error(self) -> Text {
-  text = @error_tail.trim()
-  (text.cut_last('\n').1 else text).trim().utf8_lossy()
+  tail = @error_tail.trim_end().utf8_lossy()
+  quoted = tail.last_bytes(quoted_bytes)
+  (quoted.cut_last('\n').1 else quoted).trim()
 }
 
 fn Capture.finish(take self, ending: exec.RunResult) -> Outcome {
