@@ -44,7 +44,7 @@ const not_finished: u8 = 2
 const report_lost: u8 = 3
 
 fn gather(folder: Path) -> u8 {
-  // The lists are read under the lock, and damaged ones stop the run before any converter starts.
+  // The lock is taken before the lists are read, and they are read before any converter starts.
   claim before outputs.load_last_good(_) { outputs.lock returned _ }
   claim before converters.run_all(_, _) { outputs.load_last_good returned _ }
 
@@ -57,6 +57,8 @@ fn gather(folder: Path) -> u8 {
       and (last outputs.load_last_good returned loaded and identical(loaded, last_good))
       and last nights.night_at returned tonight
   }
+
+  claim if succeeds { last conclude returned result }
 
   setup = settings.json_file<Config>("{folder}/lenders.json")
   out: Path = "{folder}/out"
@@ -129,6 +131,10 @@ fn conclude(
 }
 
 fn main() -> u8 {
+  // A run that didn't finish never exits as one that did.
+  claim if gather failed _ { result == 2 }
+  claim every gather(_) returned code { result == code }
+
   options = cli.read<Options>("gather") catch e { return cli.report(e) }
   gather(options.folder.path()) catch e { io.report(not_finished, "gather: {e}") }
 }
