@@ -76,7 +76,7 @@ These hold for a whole night, whatever the config, the converters' outcomes and 
 - No list is saved for a lender that has left the config.
 - A fresh lender has tonight's date and an age of 0. A stale one has the night of its last good run, and the number of nights since. The age is null if that night is after tonight, and both are null if it has had no good run.
 - An item is published exactly when some lender has a copy. It shows each such lender once, with its copies and its status. It's easy to borrow exactly when the fresh copies reach the config's threshold.
-- Nothing is published until the lists are saved. Exit codes 0, 1 and 3 come only after the file is published, and 0 and 1 say correctly whether every lender is fresh. A run that fails before that exits with 2.
+- Nothing is published until the lists are saved. Exit codes 0, 1 and 3 come only after the file is published, and 0 and 1 say correctly whether every lender is fresh. A run that stops with an error before that exits with 2.
 
 These are proved of single steps:
 - A converter succeeds exactly when it's reported to have exited with 0, with all of its output read, and it stayed within the size limit. Each piece of output is added whole, or all of the output is discarded.
