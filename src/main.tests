@@ -143,6 +143,30 @@ test "the report says what went wrong" {
   })
 }
 
+test "a lost export doesn't wipe a good list, however many nights it recurs" {
+  with_gather(() => {
+    prints("ash", "dune\t2\nemma\t1\nivanhoe\t0\nkim\t0\nulysses\t0\n")
+    _ = run_command("network")
+    for (output, lines, night, age) in [
+      ("dune\t9\nrebecca\t9\n", 2, "2027-01-08", "1 night"),
+      ("dune\t9\nrebecca\t9\n", 2, "2027-01-09", "2 nights"),
+      ("", 0, "2027-01-10", "3 nights"),
+    ] {
+      move_clock(24h)
+      prints("ash", output)
+      stdout = """
+        Night of {night}: 1 fresh, 1 stale.
+        ash: its converter's line count fell from 5 to {lines}.
+          Kept its list of 2027-01-07, {age} old.
+          If the drop is real, run again with --accept and this lender's name.
+        """
+      expect run_command("network") == CommandResult { exit_code: 1, stdout: "{stdout}\n" }
+      expect published().contains(`"dune": {"copies":3,"fresh_copies":1,"easy_to_borrow":false`)
+      expect published().contains("emma") and not published().contains("rebecca")
+    }
+  })
+}
+
 test "a report that nobody reads doesn't hold back the file" {
   with_gather(() => {
     process = start_command("network")
