@@ -96,6 +96,15 @@ fn conclude(
     }
   }
 
+  // Nor does it lose over half of its list in a night, or show any line of one that would.
+  claim before outputs.save_last_good(_, saved) {
+    every name, list in saved {
+      if night.last_good.get(name) is some(had) { 2 * list.holdings.size >= had.holdings.size }
+    }
+  }
+
+  claim before outputs.publish(_, file) { night.shows_no_collapsed_list(file) }
+
   // The lists are saved first, so that none is published and then forgotten in a crash.
   claim before outputs.publish(_, _) { outputs.save_last_good returned _ }
 

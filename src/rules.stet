@@ -86,3 +86,17 @@ pub spec fn Night.publishes(self, file: Availability) -> Bool {
     })
     and every id, item in file.items { @shows(id, item) }
 }
+
+// If a lender printed fewer than half as many lines as its last good list has, whatever is shown of
+// it is stale, and comes from that list.
+pub spec fn Night.shows_no_collapsed_list(self, file: Availability) -> Bool {
+  every id, item in file.items {
+    every offer in item.lenders {
+      if @outcomes.get(offer.lender) is some(:printed(output))
+          and @last_good.get(offer.lender) is some(had)
+          and 2 * output.count(byte => byte == '\n') < had.holdings.size {
+        offer.status is :stale and had.holdings.get(id) == offer.copies
+      }
+    }
+  }
+}
