@@ -52,6 +52,12 @@ spec fn lines_of(output: [u8]) -> [[u8]] {
   if output.find_last('\n') is some(end) { output[..end].parts('\n') } else { [] }
 }
 
+pub spec fn line_count(output: [u8]) -> Int {
+  claim result == output.count(byte => byte == '\n')
+
+  lines_of(output).size
+}
+
 pub spec fn is_well_formed(output: [u8]) -> Bool {
   (output.is_empty() or output.last() == '\n') and are_good_lines(lines_of(output))
 }

@@ -12,6 +12,7 @@ pub type Problem =
   | needs_terminal
   | left_running
   | malformed(feed.Malformed)
+  | collapsed(had_lines: Int, lines: Int)
 
 // How a converter ended. Only one that succeeded has any output.
 pub type Outcome = printed(List<u8>) | failed(Problem)
@@ -45,21 +46,38 @@ fn Slot.fill(take self, outcome: Outcome) -> Standing {
     :failed(problem) => @fall_back(problem)
     :printed(output) => {
       holdings = feed.parse(output) catch e { return @fall_back(:malformed(e)) }
+
+      // A converter that has lost its export may still exit with 0.
+      if @last_good is some(kept) and 2 * holdings.size < kept.holdings.size {
+        return @fall_back(:collapsed(kept.holdings.size, holdings.size))
+      }
+
       @commit(holdings)
     }
   }
 }
 
-pub spec fn is_good_run(outcome: Outcome) -> Bool {
-  outcome is :printed(output) and feed.is_well_formed(output)
+spec fn is_held_back(output: [u8], last_good: GoodList?) -> Bool {
+  last_good is some(had) and 2 * feed.line_count(output) < had.holdings.size
+}
+
+spec fn is_cause(problem: Problem, outcome: Outcome, last_good: GoodList?) -> Bool {
+  match outcome {
+    :failed(failure) => problem == failure
+    :printed(output) if not feed.is_well_formed(output) => problem is :malformed(_)
+    :printed(output) => is_held_back(output, last_good)
+      and problem is :collapsed(had_lines, lines)
+      and last_good?.holdings.size == had_lines
+      and lines == feed.line_count(output)
+  }
 }
 
 pub spec fn follows_from(standing: Standing, outcome: Outcome, last_good: GoodList?) -> Bool {
   match standing {
-    :fresh(holdings) => outcome is :printed(output) and feed.is_whole_list(holdings, output)
-    :stale(problem, kept) => not is_good_run(outcome)
-      and identical(kept, last_good)
-      and (outcome == :failed(problem) or (outcome is :printed(_) and problem is :malformed(_)))
+    :fresh(holdings) => outcome is :printed(output)
+      and feed.is_whole_list(holdings, output)
+      and not is_held_back(output, last_good)
+    :stale(problem, kept) => is_cause(problem, outcome, last_good) and identical(kept, last_good)
   }
 }
 

@@ -29,6 +29,24 @@ test "the good lines before a malformed one are discarded" {
     == :stale(:malformed(feed.Malformed { line_number: 2, flaw: :no_tab }), monday_list())
 }
 
+// Output with this many lines, none of which has a copy.
+fn empty_shelves(lines: Int) -> List<u8> {
+  List.filled_by(lines, i => "book-{i}\t0\n").join("").into_bytes()
+}
+
+test "a list is held back only if it has fewer than half as many lines" {
+  (had_lines, fewest) = each((0, 0), (1, 1), (2, 1), (3, 2), (4, 2), (5, 3))
+  lines = each(0..=6)
+  had = GoodList { night: january(4), holdings: feed.parse(empty_shelves(had_lines)) }
+  outcomes = Map<Text, Outcome>.of_pairs([("ash", :printed(empty_shelves(lines)))])
+  standing = settle(outcomes, LastGood.of_pairs([("ash", had)]))["ash"]
+  if lines < fewest {
+    expect standing == :stale(:collapsed(had_lines, lines), had)
+  } else {
+    expect standing == :fresh(feed.parse(empty_shelves(lines)))
+  }
+}
+
 test "a new lender that fails has no list, and one that has left is forgotten" {
   standings = settle_one("birch", :failed(:exit_code(1)))
   expect standings == Standings.of_pairs([("birch", :stale(:exit_code(1), none))])

@@ -130,6 +130,7 @@ fn conclude(
   outputs.save_last_good(out, lenders.remember(standings, tonight))
   merged = availability.merge(standings, tonight, setup.easy_to_borrow_copies)
   proof rules.merge_follows_rules(night, standings, merged)
+  proof rules.rules_hide_collapsed_lists(night, merged)
   outputs.publish(out, merged)
 
   io.write_stdout(report.write(standings, runs.last_errors, tonight)) catch e {

@@ -239,8 +239,9 @@ test "whatever fails or is killed, the file is whole and no good list is lost" {
 type Few = Int where 0 <= it <= 3
 type Fault = crashes | hangs | garbles | stops_mid_line | repeats | floods
 
-// What a converter does on one night. It prints these copies of each title before any fault.
-data Plan { copies: [Few; 4], fault: Fault? }
+// What a converter does on one night. It prints these copies of each title before any fault, and
+// has no line for a title whose entry is none.
+data Plan { copies: [Few?; 4], fault: Fault? }
 
 // With 0 the gather runs again on the same night, and with -1 the clock was set back.
 type NightsPassed = Int where -1 <= it <= 3
@@ -280,20 +281,23 @@ fn Night.config(self) -> Text {
 
 fn Plan.script(self) -> Script {
   var lines = ""
-  for t, title in reverse titles { lines.add("{title}\t{@copies[t]}\n") }
+  for t, title in reverse titles {
+    if @copies[t] is some(copies) { lines.add("{title}\t{copies}\n") }
+  }
+
   fault = @fault else return Script { steps: [:stdout(lines)] }
   match fault {
     :crashes => Script { steps: [:stdout(lines)], code: 1 }
     :hangs => Script { steps: [:stdout(lines), :sleep(1h)] }
     :garbles => Script { steps: [:stdout(lines + "oops\n")] }
-    :stops_mid_line => Script { steps: [:stdout(lines.trim_end())] }
-    :repeats => Script { steps: [:stdout(lines + "dune\t1\n")] }
+    :stops_mid_line => Script { steps: [:stdout(lines + "kim\t1")] }
+    :repeats => Script { steps: [:stdout(lines + "kim\t1\nkim\t1\n")] }
     :floods => Script { steps: [:stdout(lines), :stdout("{"x".repeat(1000)}\t1\n")] }
   }
 }
 
 // A lender's last good list. `age` is none until it has one, and negative if it's from the future.
-data Modeled { is_fresh: Bool = false, copies: [Int; 4] = [0; 4], age: Int? = none }
+data Modeled { is_fresh: Bool = false, copies: [Int; 4] = [0; 4], lines: Int = 0, age: Int? = none }
 
 fn Modeled.status(self) -> Str {
   if @is_fresh { "fresh" } else { "stale" }
@@ -342,19 +346,27 @@ test "any week of nights matches the model" (week: Week) {
     for night in week {
       move_clock(24h * night.nights_passed)
       write_file("network/lenders.json", night.config())
+      var drops = List<Text>()
       for i, plan in night.plans {
         Exec.register("convert-{i}", plan.script())
+        lines = plan.copies.count(copies => copies is not none)
+        is_held_back = plan.fault is none and lines < lists[i].lines - lines
+        if is_held_back and night.absent != i {
+          drops.push(
+            "\n{names[i]}: its converter's line count fell from {lists[i].lines} to {lines}.\n"
+          )
+        }
+
         lists[i] = if night.absent == i {
           Modeled {}
-        } else if plan.fault is none {
-          Modeled {
-            is_fresh: true,
-            copies: [plan.copies[0], plan.copies[1], plan.copies[2], plan.copies[3]],
-            age: 0,
-          }
+        } else if plan.fault is none and not is_held_back {
+          var copies = [0; 4]
+          for t, printed in plan.copies { copies[t] = printed else 0 }
+          Modeled { is_fresh: true, copies, lines, age: 0 }
         } else {
           Modeled {
-            copies: lists[i].copies,
+            ..lists[i],
+            is_fresh: false,
             age: lists[i].age.map(age => age + night.nights_passed),
           }
         }
@@ -369,6 +381,8 @@ test "any week of nights matches the model" (week: Week) {
         expect ended.stdout.contains("\n{name}: ") != lender.is_fresh
       }
 
+      expect drops.all(drop => ended.stdout.contains(drop))
+      expect ended.stdout.count("If the drop is real") == drops.size
       expect_published(model, night.threshold)
     }
   })

@@ -1,19 +1,22 @@
 // The staff's report: a summary, and then what went wrong for each stale lender.
 import printf
 import time { Date }
+import ./feed { Malformed }
 import ./lenders { GoodList, Problem, Standings }
 import ./nights
 
 fn describe_problem(problem: Problem) -> Text {
   match problem {
-    :not_started(reason) => "couldn't be started: {reason}"
-    :exit_code(code) => "exited with code {code}"
-    :killed(signal) => "was killed by signal {signal}"
-    :timed_out(limit) => "timed out after {limit}"
-    :too_much_output => "printed more than max_output_bytes"
-    :needs_terminal => "tried to use the terminal"
-    :left_running => "left a process running, so its output may be incomplete"
-    :malformed(at) => "printed malformed output: line {at.line_number} {at.flaw.message}"
+    :not_started(reason) => "its converter couldn't be started: {reason}"
+    :exit_code(code) => "its converter exited with code {code}"
+    :killed(signal) => "its converter was killed by signal {signal}"
+    :timed_out(limit) => "its converter timed out after {limit}"
+    :too_much_output => "its converter printed more than max_output_bytes"
+    :needs_terminal => "its converter tried to use the terminal"
+    :left_running => "its converter left a process running, so its output may be incomplete"
+    :malformed(Malformed { line_number, flaw }) =>
+      "its converter printed malformed output: line {line_number} {flaw.message}"
+    :collapsed(had_lines, lines) => "its converter's line count fell from {had_lines} to {lines}"
   }
 }
 
@@ -29,12 +32,15 @@ pub fn write(standings: Standings, last_errors: Map<Text, Text>, tonight: Date) 
   var report = "Night of {tonight}: {fresh} fresh, {standings.size - fresh} stale.\n"
   for name, standing in standings {
     :stale(problem, kept) = standing else continue
-    report.add("{name}: its converter {describe_problem(problem)}.\n")
+    report.add("{name}: {describe_problem(problem)}.\n")
     if last_errors.get(name) is some(line) and not line.is_empty() {
       report.add("  It said: {printf.replace_control_chars(line)}\n")
     }
 
     report.add("  {describe_fallback(kept, tonight)}\n")
+    if problem is :collapsed(_, _) {
+      report.add("  If the drop is real, run again with --accept and this lender's name.\n")
+    }
   }
 
   report

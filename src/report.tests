@@ -1,4 +1,4 @@
-import ./feed { Holdings, Malformed }
+import ./feed { Holdings }
 
 fn january(day: Int) -> Date { Date.of(2027, 1, day) else panic("that's a date") }
 

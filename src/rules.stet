@@ -10,9 +10,17 @@ import ./lenders { LastGood, Outcome, Standing, Standings }
 
 pub spec data Night { setup: Config, outcomes: Map<Text, Outcome>, last_good: LastGood, date: Date }
 
-// What the lender's converter printed, if it succeeded and all of that is well formed.
+// A lender with no last good list, or an empty one, needs no lines.
+spec fn Night.lines_needed(self, name: Text) -> Int {
+  had = @last_good.get(name) else return 0
+  had.holdings.size.ceil_div(2)
+}
+
+// What the lender's converter printed, if it succeeded and that is well formed and long enough.
 spec fn Night.good_output(self, name: Text) -> [u8]? {
-  if @outcomes.get(name) is some(:printed(output)) and feed.is_well_formed(output) {
+  if @outcomes.get(name) is some(:printed(output))
+      and feed.is_well_formed(output)
+      and feed.line_count(output) >= @lines_needed(name) {
     output
   } else {
     none

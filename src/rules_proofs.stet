@@ -74,3 +74,19 @@ pub proof fn merge_follows_rules(night: Night, standings: Standings, file: Avail
     item_follows_rules(night, standings, id, availability.item_or_empty(file.items, id))
   }
 }
+
+pub proof fn rules_hide_collapsed_lists(night: Night, file: Availability) {
+  require night.publishes(file)
+  claim night.shows_no_collapsed_list(file)
+
+  prove every id, item in file.items {
+    every offer in item.lenders { night.copies(offer.lender, id) > 0 }
+  } by {
+    offers_have_copies(night, id, night.setup.lenders.keys(), item.lenders)
+  }
+}
+
+proof fn offers_have_copies(night: Night, id: Text, names: [Text], offers: [Offer]) {
+  require night.lists(id, names, offers)
+  claim every offer in offers { night.copies(offer.lender, id) > 0 }
+}
