@@ -41,14 +41,14 @@ fn Slot.fall_back(take self, take problem: Problem) -> Standing {
   :stale(problem, last_good)
 }
 
-fn Slot.fill(take self, outcome: Outcome) -> Standing {
+fn Slot.fill(take self, outcome: Outcome, is_accepted: Bool) -> Standing {
   match outcome {
     :failed(problem) => @fall_back(problem)
     :printed(output) => {
       holdings = feed.parse(output) catch e { return @fall_back(:malformed(e)) }
 
       // A converter that has lost its export may still exit with 0.
-      if @last_good is some(kept) and 2 * holdings.size < kept.holdings.size {
+      if not is_accepted and @last_good is some(kept) and 2 * holdings.size < kept.holdings.size {
         return @fall_back(:collapsed(kept.holdings.size, holdings.size))
       }
 
@@ -57,42 +57,54 @@ fn Slot.fill(take self, outcome: Outcome) -> Standing {
   }
 }
 
-spec fn is_held_back(output: [u8], last_good: GoodList?) -> Bool {
-  last_good is some(had) and 2 * feed.line_count(output) < had.holdings.size
+spec fn is_held_back(output: [u8], last_good: GoodList?, is_accepted: Bool) -> Bool {
+  not is_accepted and last_good is some(had) and 2 * feed.line_count(output) < had.holdings.size
 }
 
-spec fn is_cause(problem: Problem, outcome: Outcome, last_good: GoodList?) -> Bool {
+spec fn is_cause(
+  problem: Problem,
+  outcome: Outcome,
+  last_good: GoodList?,
+  is_accepted: Bool,
+) -> Bool {
   match outcome {
     :failed(failure) => problem == failure
     :printed(output) if not feed.is_well_formed(output) => problem is :malformed(_)
-    :printed(output) => is_held_back(output, last_good)
+    :printed(output) => is_held_back(output, last_good, is_accepted)
       and problem is :collapsed(had_lines, lines)
       and last_good?.holdings.size == had_lines
       and lines == feed.line_count(output)
   }
 }
 
-pub spec fn follows_from(standing: Standing, outcome: Outcome, last_good: GoodList?) -> Bool {
+pub spec fn follows_from(
+  standing: Standing,
+  outcome: Outcome,
+  last_good: GoodList?,
+  is_accepted: Bool,
+) -> Bool {
   match standing {
     :fresh(holdings) => outcome is :printed(output)
       and feed.is_whole_list(holdings, output)
-      and not is_held_back(output, last_good)
-    :stale(problem, kept) => is_cause(problem, outcome, last_good) and identical(kept, last_good)
+      and not is_held_back(output, last_good, is_accepted)
+    :stale(problem, kept) =>
+      is_cause(problem, outcome, last_good, is_accepted) and identical(kept, last_good)
   }
 }
 
-pub fn settle(outcomes: Map<Text, Outcome>, last_good: LastGood) -> Standings {
+// `accepted` names the lenders whose lists may drop by any number of lines.
+pub fn settle(outcomes: Map<Text, Outcome>, last_good: LastGood, accepted: Set<Text>) -> Standings {
   claim result.keys() == outcomes.keys()
 
   // A lender has all of its own converter's output if that's good, or else its own last good list.
   claim every name, standing in result {
-    follows_from(standing, outcomes[name], last_good.get(name))
+    follows_from(standing, outcomes[name], last_good.get(name), accepted.has(name))
   }
 
   var standings = Standings()
   for name, outcome in outcomes {
     slot = Slot { last_good: last_good.get(name) }
-    standings[name] = slot.fill(outcome)
+    standings[name] = slot.fill(outcome, accepted.has(name))
   }
 
   standings

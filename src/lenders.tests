@@ -7,7 +7,7 @@ fn monday_list() -> GoodList { GoodList { night: january(4), holdings: one_book(
 fn after_monday() -> LastGood { LastGood.of_pairs([("ash", monday_list())]) }
 
 fn settle_one(name: Text, outcome: Outcome) -> Standings {
-  settle(Map.of_pairs([(name, outcome)]), after_monday())
+  settle(Map.of_pairs([(name, outcome)]), after_monday(), Set())
 }
 
 test "good output replaces the last good list" {
@@ -39,7 +39,7 @@ test "a list is held back only if it has fewer than half as many lines" {
   lines = each(0..=6)
   had = GoodList { night: january(4), holdings: feed.parse(empty_shelves(had_lines)) }
   outcomes = Map<Text, Outcome>.of_pairs([("ash", :printed(empty_shelves(lines)))])
-  standing = settle(outcomes, LastGood.of_pairs([("ash", had)]))["ash"]
+  standing = settle(outcomes, LastGood.of_pairs([("ash", had)]), Set())["ash"]
   if lines < fewest {
     expect standing == :stale(:collapsed(had_lines, lines), had)
   } else {

@@ -1,8 +1,9 @@
-// gather FOLDER
+// gather FOLDER [--accept NAME]...
 //
 // Runs the converters in FOLDER/lenders.json, and merges their lists into
 // FOLDER/out/availability.json.
 import cli
+import error
 import exec
 import io
 import settings
@@ -20,10 +21,11 @@ import ./rules
 
 // Runs each lender's converter, and merges their lists into one availability file.
 data Options {
-  folder: cli.File,  // has lenders.json, and gets the results in out/
+  folder: cli.File,    // has lenders.json, and gets the results in out/
+  accept: List<Text>,  // use this lender's list even if it has lost over half of its lines
 }
 
-Options is cli.Cli { folder as "FOLDER" }
+Options is cli.Cli { folder as "FOLDER", accept as "--accept NAME" }
 
 // Only `conclude` writes the two files, so no other code can get around its rules.
 claim never uses files except [
@@ -43,31 +45,41 @@ const some_stale: u8 = 1
 const not_finished: u8 = 2
 const report_lost: u8 = 3
 
-fn gather(folder: Path) -> u8 {
+fn gather(folder: Path, accept: [Text]) -> u8 {
   // The lock is taken before the lists are read, and they are read before any converter starts.
   claim before outputs.load_last_good(_) { outputs.lock returned _ }
   claim before converters.run_all(_, _) { outputs.load_last_good returned _ }
 
-  // The night is concluded from just what was read and run.
-  claim before conclude(_, setup, runs, last_good, tonight) {
+  // No converter starts if staff have accepted a name that isn't a lender's.
+  claim before converters.run_all(setup, _) {
+    every name in accept { setup.lenders.has(name) }
+  }
+
+  // The night is concluded from just what was asked for, read and run.
+  claim before conclude(_, setup, runs, last_good, accepted, tonight) {
     (last settings.json_file<Config> returned read_setup and identical(read_setup, setup))
       and (last converters.run_all(given, _) returned ended
         and identical(given, setup)
         and identical(ended, runs))
       and (last outputs.load_last_good returned loaded and identical(loaded, last_good))
+      and (every name: Text { accepted.has(name) == accept.has(name) })
       and last nights.night_at returned tonight
   }
 
   claim if succeeds { last conclude returned result }
 
   setup = settings.json_file<Config>("{folder}/lenders.json")
+  if accept.first_where(name => not setup.lenders.has(name)) is some(unknown) {
+    fail error.other("--accept names {unknown}, which isn't a lender in lenders.json")
+  }
+
   out: Path = "{folder}/out"
   _lock = outputs.lock(out)
   tonight = nights.night_at(zone.local(system.time_zone()).to_local(Clock.now()))
   last_good = outputs.load_last_good(out)
 
   runs = converters.run_all(setup, folder)
-  conclude(out, setup, runs, last_good, tonight)
+  conclude(out, setup, runs, last_good, Set.of(accept), tonight)
 }
 
 // Saves, publishes and reports the night, and returns the exit code.
@@ -76,6 +88,7 @@ fn conclude(
   setup: Config,
   take runs: Runs,
   take last_good: LastGood,
+  accepted: Set<Text>,
   tonight: Date,
 ) -> u8 {
   proved require runs.outcomes.keys() == setup.lenders.keys()
@@ -83,6 +96,7 @@ fn conclude(
     setup,
     outcomes: (old runs).outcomes,
     last_good: old last_good,
+    accepted,
     date: tonight,
   }
 
@@ -96,10 +110,12 @@ fn conclude(
     }
   }
 
-  // Nor does it lose over half of its list in a night, or show any line of one that would.
+  // Unless staff accept it, no list loses over half of its lines, and none that would is shown.
   claim before outputs.save_last_good(_, saved) {
     every name, list in saved {
-      if night.last_good.get(name) is some(had) { 2 * list.holdings.size >= had.holdings.size }
+      if not accepted.has(name) and night.last_good.get(name) is some(had) {
+        2 * list.holdings.size >= had.holdings.size
+      }
     }
   }
 
@@ -121,7 +137,7 @@ fn conclude(
       }
   }
 
-  standings = lenders.settle(runs.outcomes, last_good)
+  standings = lenders.settle(runs.outcomes, last_good, accepted)
 
   // These are as large as the lists themselves, so they are freed before anything more is built.
   _ = take last_good
@@ -143,8 +159,8 @@ fn conclude(
 fn main() -> u8 {
   // A run that didn't finish never exits as one that did.
   claim if gather failed _ { result == 2 }
-  claim every gather(_) returned code { result == code }
+  claim every gather(_, _) returned code { result == code }
 
   options = cli.read<Options>("gather") catch e { return cli.report(e) }
-  gather(options.folder.path()) catch e { io.report(not_finished, "gather: {e}") }
+  gather(options.folder.path(), options.accept) catch e { io.report(not_finished, "gather: {e}") }
 }

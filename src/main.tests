@@ -167,6 +167,32 @@ test "a lost export doesn't wipe a good list, however many nights it recurs" {
   })
 }
 
+test "a drop is accepted for the named lender, on that run alone" {
+  with_gather(() => {
+    for name in ["ash", "birch"] { prints(name, "dune\t1\nemma\t1\nkim\t1\n") }
+    _ = run_command("network")
+    for name in ["ash", "birch"] { prints(name, "dune\t2\n") }
+    ended = run_command("network --accept ash")
+    expect ended.stdout.contains("1 stale.\nbirch: its converter's line count fell from 3 to 1.")
+    expect published().contains(`"dune": {"copies":3,"fresh_copies":2,`)
+
+    prints("ash", "")
+    ended_later = run_command("network --accept birch")
+    expect ended_later.stdout.contains(
+      "1 stale.\nash: its converter's line count fell from 1 to 0."
+    )
+  })
+}
+
+test "accepting a name that isn't in the config runs nothing" {
+  with_gather(() => {
+    ended = run_command(each("network --accept oak", "network --accept ash --accept oak"))
+    expect ended.exit_code == 2 and ended.stdout.is_empty()
+    expect ended.stderr == "gather: --accept names oak, which isn't a lender in lenders.json\n"
+    expect Exec.calls.is_empty()
+  })
+}
+
 test "a report that nobody reads doesn't hold back the file" {
   with_gather(() => {
     process = start_command("network")
@@ -249,7 +275,7 @@ type Threshold = Int where 1 <= it <= 6
 type MaxRunning = Int where 1 <= it <= 4
 
 // The config is written anew each night. It begins with the lender at `first`, and leaves out the
-// one at `absent`.
+// one at `absent`. `accepts` says whose drops the staff accept.
 data Night {
   nights_passed: NightsPassed,
   threshold: Threshold,
@@ -257,6 +283,7 @@ data Night {
   first: Few,
   absent: Few?,
   plans: [Plan; 4],
+  accepts: [Bool; 4],
 }
 
 type Week = List<Night> where it.size <= 7
@@ -277,6 +304,11 @@ fn Night.config(self) -> Text {
       "max_running": {@max_running}, "lenders": \{{entries.join(", ")}}
     }
     """
+}
+
+fn Night.command(self) -> Text {
+  accepted = @lenders().filter(i => @accepts[i])
+  "network" + accepted.map(i => " --accept '{names[i]}'").join("")
 }
 
 fn Plan.script(self) -> Script {
@@ -350,7 +382,8 @@ test "any week of nights matches the model" (week: Week) {
       for i, plan in night.plans {
         Exec.register("convert-{i}", plan.script())
         lines = plan.copies.count(copies => copies is not none)
-        is_held_back = plan.fault is none and lines < lists[i].lines - lines
+        is_held_back =
+          plan.fault is none and not night.accepts[i] and lines < lists[i].lines - lines
         if is_held_back and night.absent != i {
           drops.push(
             "\n{names[i]}: its converter's line count fell from {lists[i].lines} to {lines}.\n"
@@ -374,7 +407,7 @@ test "any week of nights matches the model" (week: Week) {
 
       model = night.lenders().map(i => (names[i], lists[i]))
       fresh = model.count(((_, lender)) => lender.is_fresh)
-      ended = run_command("network")
+      ended = run_command(night.command())
       expect ended.exit_code == if fresh == model.size { 0 } else { 1 }
       expect ended.stdout.contains(": {fresh} fresh, {model.size - fresh} stale.\n")
       for (name, lender) in model {

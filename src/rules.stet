@@ -8,10 +8,16 @@ import ./config { Config }
 import ./feed
 import ./lenders { LastGood, Outcome, Standing, Standings }
 
-pub spec data Night { setup: Config, outcomes: Map<Text, Outcome>, last_good: LastGood, date: Date }
+pub spec data Night {
+  setup: Config,
+  outcomes: Map<Text, Outcome>,
+  last_good: LastGood,
+  accepted: Set<Text>,
+  date: Date,
+}
 
-// A lender with no last good list, or an empty one, needs no lines.
 spec fn Night.lines_needed(self, name: Text) -> Int {
+  if @accepted.has(name) { return 0 }
   had = @last_good.get(name) else return 0
   had.holdings.size.ceil_div(2)
 }
@@ -95,16 +101,33 @@ pub spec fn Night.publishes(self, file: Availability) -> Bool {
     and every id, item in file.items { @shows(id, item) }
 }
 
-// If a lender printed fewer than half as many lines as its last good list has, whatever is shown of
-// it is stale, and comes from that list.
+// If a lender printed fewer than half as many lines as its last good list has, and staff didn't
+// accept that, whatever is shown of it is stale, and comes from that list.
 pub spec fn Night.shows_no_collapsed_list(self, file: Availability) -> Bool {
   every id, item in file.items {
     every offer in item.lenders {
-      if @outcomes.get(offer.lender) is some(:printed(output))
+      if not @accepted.has(offer.lender)
+          and @outcomes.get(offer.lender) is some(:printed(output))
           and @last_good.get(offer.lender) is some(had)
           and 2 * output.count(byte => byte == '\n') < had.holdings.size {
         offer.status is :stale and had.holdings.get(id) == offer.copies
       }
     }
+  }
+}
+
+// All that is saved or published of a lender follows from its good output and its last good list.
+pub proof fn accepting_excuses_only_a_drop(night: Night, accepted: Set<Text>, name: Text) {
+  spec other = Night { ..night, accepted }
+
+  // It doesn't matter to a lender which of the others are accepted.
+  claim if accepted.has(name) == night.accepted.has(name) {
+    other.good_output(name) == night.good_output(name)
+  }
+
+  // An accepted lender is fresh exactly when its converter succeeded with well-formed output.
+  claim if accepted.has(name) {
+    other.is_fresh(name)
+      == (night.outcomes.get(name) is some(:printed(output)) and feed.is_well_formed(output))
   }
 }

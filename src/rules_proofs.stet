@@ -3,7 +3,7 @@ part of rules
 
 spec fn Night.gives(self, name: Text, standing: Standing) -> Bool {
   @outcomes.get(name) is some(outcome)
-    and lenders.follows_from(standing, outcome, @last_good.get(name))
+    and lenders.follows_from(standing, outcome, @last_good.get(name), @accepted.has(name))
 }
 
 proof fn status_follows_rules(night: Night, name: Text, standing: Standing) {
