@@ -24,6 +24,7 @@ None.
 - A lender that is removed from the config, or renamed, loses its last good list at the next run, with no warning.
 - Output that is both short and malformed is reported as malformed.
 - `--accept` for a lender whose list isn't held back does nothing.
+- Giving `--night` twice stops the run with code 2.
 - A second run on the same night runs every converter again. A lender that fails only then is stale, with an age of 0.
 - If a last good list is dated after tonight, the clock or `--night` was wrong. The list is kept, its age is null, and the report says to check the clock.
 - A stale list never expires.

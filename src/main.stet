@@ -1,4 +1,4 @@
-// gather FOLDER [--accept NAME]...
+// gather FOLDER [--accept NAME]... [--night YYYY-MM-DD]
 //
 // Runs the converters in FOLDER/lenders.json, and merges their lists into
 // FOLDER/out/availability.json.
@@ -23,9 +23,12 @@ import ./rules
 data Options {
   folder: cli.File,    // has lenders.json, and gets the results in out/
   accept: List<Text>,  // use this lender's list even if it has lost over half of its lines
+  night: Date?,        // take this date as tonight, whatever the clock says
 }
 
-Options is cli.Cli { folder as "FOLDER", accept as "--accept NAME" }
+Options is cli.Cli {
+  folder as "FOLDER", accept as "--accept NAME", night as "--night YYYY-MM-DD"
+}
 
 // Only `conclude` writes the two files, so no other code can get around its rules.
 claim never uses files except [
@@ -45,7 +48,7 @@ const some_stale: u8 = 1
 const not_finished: u8 = 2
 const report_lost: u8 = 3
 
-fn gather(folder: Path, accept: [Text]) -> u8 {
+fn gather(folder: Path, accept: [Text], named_night: Date?) -> u8 {
   // The lock is taken before the lists are read, and they are read before any converter starts.
   claim before outputs.load_last_good(_) { outputs.lock returned _ }
   claim before converters.run_all(_, _) { outputs.load_last_good returned _ }
@@ -63,7 +66,11 @@ fn gather(folder: Path, accept: [Text]) -> u8 {
         and identical(ended, runs))
       and (last outputs.load_last_good returned loaded and identical(loaded, last_good))
       and (every name: Text { accepted.has(name) == accept.has(name) })
-      and last nights.night_at returned tonight
+      and if named_night is some(named) {
+        tonight == named
+      } else {
+        last nights.night_at returned tonight
+      }
   }
 
   claim if succeeds { last conclude returned result }
@@ -75,7 +82,7 @@ fn gather(folder: Path, accept: [Text]) -> u8 {
 
   out: Path = "{folder}/out"
   _lock = outputs.lock(out)
-  tonight = nights.night_at(zone.local(system.time_zone()).to_local(Clock.now()))
+  tonight = named_night else nights.night_at(zone.local(system.time_zone()).to_local(Clock.now()))
   last_good = outputs.load_last_good(out)
 
   runs = converters.run_all(setup, folder)
@@ -159,8 +166,10 @@ fn conclude(
 fn main() -> u8 {
   // A run that didn't finish never exits as one that did.
   claim if gather failed _ { result == 2 }
-  claim every gather(_, _) returned code { result == code }
+  claim every gather(_, _, _) returned code { result == code }
 
-  options = cli.read<Options>("gather") catch e { return cli.report(e) }
-  gather(options.folder.path(), options.accept) catch e { io.report(not_finished, "gather: {e}") }
+  options = cli.read<Options>("gather", reject_repeats: true) catch e { return cli.report(e) }
+  gather(options.folder.path(), options.accept, options.night) catch e {
+    io.report(not_finished, "gather: {e}")
+  }
 }

@@ -109,6 +109,55 @@ test "an unknown time zone runs nothing, and isn't taken as UTC" {
   })
 }
 
+test "a named night is tonight, whatever the clock and the time zone say" {
+  with_gather_under([each("TZ=UTC", "TZ=Nowhere/Land")], () => {
+    expect run_command("network --night 2028-02-28").stdout
+      == "Night of 2028-02-28: 2 fresh, 0 stale.\n"
+    prints("birch", "", code: 1)
+    (night, age, words) = each(
+      ("2028-02-28", "0", "0 nights old."),
+      ("2028-02-29", "1", "1 night old."),
+      ("9999-12-31", "2911654", "2,911,654 nights old."),
+      ("2028-02-27", "null", "which is after tonight. Check the clock."),
+      ("0000-01-01", "null", "which is after tonight. Check the clock."),
+    )
+    report = run_command("network --night {night}").stdout
+    expect report.starts_with("Night of {night}: 1 fresh, 1 stale.\n")
+    expect report.ends_with("Kept its list of 2028-02-28, {words}\n")
+    expect json.parse(published()).at("night").text() == night
+    expect published().contains(`"last_good_night":"2028-02-28","age_nights":` + "{age}}")
+
+    // Ash was fresh, so its list was saved under that night.
+    prints("ash", "", code: 1)
+    expect run_command("network --night {night}").stdout.contains(
+      "ash: its converter exited with code 1.\n  Kept its list of {night}, 0 nights old.\n"
+    )
+  })
+}
+
+test "a night that isn't a real date as YYYY-MM-DD runs nothing" {
+  night = each(
+    "2027-02-29",
+    "2027-13-01",
+    "2027-01-00",
+    "2027-1-7",
+    "20270107",
+    "07-01-2027",
+    "+027-01-07",
+    "12027-01-07",
+    "2027-01-07T12:00:00Z",
+    " 2027-01-07",
+    "2027-01-07 ",
+    "tonight",
+    "",
+  )
+  with_gather(() => {
+    ended = run_command("network --night '{night}'" + each("", " --night 2027-01-07"))
+    expect ended.exit_code == 2 and ended.stdout.is_empty() and ended.stderr.contains("--night")
+    expect Exec.calls.is_empty()
+  })
+}
+
 test "damaged last good lists stop the run, and are left as they are" {
   with_gather(() => {
     _ = run_command("network")
