@@ -250,6 +250,14 @@ test "a report that nobody reads doesn't hold back the file" {
   })
 }
 
+test "a limit on processes doesn't make a healthy lender stale" {
+  with_gather(() => {
+    Exec.register("ash", Script { steps: [:sleep(1s)] })
+    ended = simulate(replay: "error(Exec.spawn, 2, failed(busy))", () => run_command("network"))
+    expect ended == CommandResult { stdout: "Night of 2027-01-07: 2 fresh, 0 stale.\n" }
+  })
+}
+
 test "a second gather gives way to one that is running" {
   with_gather(() => {
     Exec.register("birch", Script { steps: [:sleep(30s)] })
