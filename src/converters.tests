@@ -159,22 +159,32 @@ test "each converter ends as it would alone" (plans: [Plan; 4], max_running: Max
   }
 }
 
+// What the system can run short of, and the error that a start then gets.
+table Shortage | error: Str | message: Str {
+  descriptors  | "too_many" | "too many files are open"
+  processes    | "busy"     | "it's busy"
+}
+
+fn Shortage.at_start(self, number: Int) -> Text { "error(Exec.spawn, {number}, failed({@error}))" }
+
 test "a converter that has no room to start waits for another to end" (drawn: [Plan; 4]) {
   names: List<Text> = ["a", "b", "c", "d"]
   plans = drawn.map(plan => Plan { ..plan, stall: :brief })
   for i, name in names { Exec.register(name, plans[i].script(name)) }
-  shortage = "error(Exec.spawn, {each(2..=4)}, failed(too_many))"
+  shortage = each(Shortage.all).at_start(each(2..=4))
   runs = simulate(replay: shortage, () => run_lenders(names))
   for i, name in names { expect runs.outcomes[name] == plans[i].outcome_alone(name) }
+  expect Exec.calls == [["a"], ["b"], ["c"], ["d"]]
 }
 
 test "a converter waits for room only while there is another to wait for" {
+  shortage = each(Shortage.all)
   (refusals, expected) =
-    each((2, printed("c\t1\n")), (3, Outcome.failed(:not_started("too many files are open"))))
+    each((2, printed("c\t1\n")), (3, Outcome.failed(:not_started(shortage.message))))
   Exec.register("a", Script { steps: [:sleep(10s)] })
   Exec.register("b", Script { steps: [:sleep(20s)] })
   Exec.register("c", Script { steps: [:stdout("c\t1\n")] })
-  shortages = List.filled_by(refusals, i => "error(Exec.spawn, {3 + i}, failed(too_many))")
+  shortages = List.filled_by(refusals, i => shortage.at_start(3 + i))
   runs = simulate(replay: shortages.join(", "), () => run_lenders(["a", "b", "c"]))
   expect runs.outcomes.values() == [printed(""), printed(""), expected]
 }
