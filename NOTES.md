@@ -33,7 +33,7 @@ None.
 - A config with no lenders is refused.
 - A converter's time counts from its own start. When that's up it gets SIGTERM, and SIGKILL 2 seconds later.
 - Converters start one after another, in the config's order. A start that takes over 30 seconds fails, and the lender is stale.
-- If there aren't the file descriptors for `max_running` converters, fewer run at once.
+- If there aren't the file descriptors or the processes for `max_running` converters, fewer run at once. One that can't start while no other is running is stale. A process that a converter itself fails to start is its own affair.
 - A process that is still running 2 seconds after its converter exits is killed, and the lender is stale.
 - Standard error alone doesn't fail a converter. For a stale lender, the report quotes its last line that isn't blank, or the last 300 bytes of a longer one.
 - A damaged last-good.json stops the run before any converter starts, and is left as it is.

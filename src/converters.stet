@@ -12,6 +12,9 @@ import ./lenders { Outcome, Problem }
 // How long a process has before it is killed, once its converter has exited or been sent SIGTERM.
 const grace = 2s
 
+// How long `exec.start` waits before it gives up.
+const start_time_limit = 30s
+
 // How much is quoted of the end of a converter's standard error.
 const quoted_bytes = 300
 
@@ -72,6 +75,12 @@ fn Capture.finish(take self, ending: exec.RunResult) -> Outcome {
   :failed(problem)
 }
 
+// Returns true if the system had no file descriptor or no process to spare. A start that timed out
+// is also "busy", but waiting for room wouldn't help it.
+fn had_no_room(started: exec.StartResult, elapsed: Duration) -> Bool {
+  started is :failed(:too_many) or (started is :failed(:busy) and elapsed < start_time_limit)
+}
+
 type Pool {
   max_output_bytes: Int,
   processes: Children<Text> = Children<Text>.new(max_queued_bytes: 0),
@@ -84,6 +93,7 @@ fn Pool.spawn(edit self, command: [Text], folder: Path) -> exec.StartResult {
   options = exec.Start { output: :pipe, error: :pipe, group: :tree(grace), folder }
   loop {
     running = @captures.size
+    began = Clock.monotonic()
 
     // A start can be slow, as from a stalled network share, so the others are served until it ends.
     (_, started) = tasks.race(
@@ -91,8 +101,8 @@ fn Pool.spawn(edit self, command: [Text], folder: Path) -> exec.StartResult {
       () => exec.start(exec.any_program(command[0], command[1..]), options),
     )
 
-    // If the others hold all of the file descriptors, it's tried again once one of them has ended.
-    if running == 0 or started is not :failed(:too_many) { return started }
+    // If the others take up all of the room, it's tried again once one of them has ended.
+    if running == 0 or not had_no_room(started, Clock.monotonic() - began) { return started }
     @wait_until_fewer_than(running)
   }
 }
