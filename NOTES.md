@@ -21,6 +21,7 @@ None.
 - The threshold counts copies, added up over the fresh lenders.
 - One night becomes the next at noon, local time, unless `--night` names the night.
 - The config has to set `max_output_bytes`, which is the only limit on size. It limits each converter, and not the run. If memory runs out, nothing is published and the last good lists are kept.
+- A night's raw output and old lists are freed before the merge.
 - A lender that is removed from the config, or renamed, loses its last good list at the next run, with no warning.
 - Output that is both short and malformed is reported as malformed.
 - `--accept` for a lender whose list isn't held back does nothing.

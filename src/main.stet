@@ -147,6 +147,7 @@ fn conclude(
   standings = lenders.settle(runs.outcomes, last_good, accepted)
 
   // These are as large as the lists themselves, so they are freed before anything more is built.
+  // test/memory.sh checks that.
   _ = take last_good
   _ = take runs.outcomes
 
