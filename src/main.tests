@@ -233,6 +233,96 @@ test "a drop is accepted for the named lender, on that run alone" {
   })
 }
 
+// Expects a run to exit with 1, and to print exactly these lines.
+fn expect_stale_report(arguments: Str, report: Str) {
+  expect run_command(arguments) == CommandResult { exit_code: 1, stdout: "{report}\n" }
+}
+
+test "an accepted list is the one to fall back on, and malformed output is never accepted" {
+  with_gather(() => {
+    prints("ash", "dune\t1\nemma\t1\nivanhoe\t1\nkim\t1\nulysses\t1\n")
+    prints("birch", "dune\t1\nemma\t1\nkim\t1\nrebecca\t1\n")
+    expect run_command("network --night 2027-02-27")
+      == CommandResult { stdout: "Night of 2027-02-27: 2 fresh, 0 stale.\n" }
+
+    for name in ["ash", "birch"] { prints(name, "dune\t1\nemma\t1\n") }
+    expect_stale_report(
+      "network --night 2027-03-01",
+      """
+        Night of 2027-03-01: 1 fresh, 1 stale.
+        ash: its converter's line count fell from 5 to 2.
+          Kept its list of 2027-02-27, 2 nights old.
+          If the drop is real, run again with --accept and this lender's name.
+        """,
+    )
+
+    prints("birch", "")
+    expect_stale_report(
+      "network --night 2027-03-02 --accept ash",
+      """
+        Night of 2027-03-02: 1 fresh, 1 stale.
+        birch: its converter's line count fell from 2 to 0.
+          Kept its list of 2027-03-01, 1 night old.
+          If the drop is real, run again with --accept and this lender's name.
+        """,
+    )
+
+    prints("ash", "dune,1\n")
+    expect_stale_report(
+      "network --night 2027-03-03 --accept ash --accept birch",
+      """
+        Night of 2027-03-03: 1 fresh, 1 stale.
+        ash: its converter printed malformed output: line 1 isn't an item, a tab and a number of copies.
+          Kept its list of 2027-03-02, 1 night old.
+        """,
+    )
+  })
+}
+
+test "a drop is judged against the saved list, whatever its night and its copies" {
+  with_gather(() => {
+    write_file(
+      "network/lenders.json",
+      `
+        {
+          "easy_to_borrow_copies": 2, "timeout_seconds": 5, "max_output_bytes": 10000,
+          "lenders": {
+            "ash": {"command": ["ash"]}, "birch": {"command": ["birch"]},
+            "cedar": {"command": ["cedar"]}, "elm": {"command": ["elm"]}
+          }
+        }
+        `,
+    )
+    write_file(
+      "network/out/last-good.json",
+      `
+        {"lenders": {
+          "ash": {"night": "2027-01-06", "holdings": {"dune": 3}},
+          "birch": {"night": "2027-01-09", "holdings": {"dune": 2, "emma": 2, "kim": 2, "rebecca": 2}},
+          "elm": {"night": "2027-01-12", "holdings": {"dune": 1, "emma": 1, "ivanhoe": 0, "kim": 0}}
+        }}
+        `,
+    )
+    Exec.register("ash", Script { steps: [:stderr("no export today\n")] })
+    prints("birch", "dune\t0\nemma\t0\n")
+    prints("cedar", "")
+    prints("elm", "dune\t9\n")
+    expect_stale_report(
+      "network --night 2027-01-10",
+      """
+        Night of 2027-01-10: 2 fresh, 2 stale.
+        ash: its converter's line count fell from 1 to 0.
+          It said: no export today
+          Kept its list of 2027-01-06, 4 nights old.
+          If the drop is real, run again with --accept and this lender's name.
+        elm: its converter's line count fell from 4 to 1.
+          Kept its list of 2027-01-12, which is after tonight. Check the clock.
+          If the drop is real, run again with --accept and this lender's name.
+        """,
+    )
+  })
+}
+
 test "accepting a name that isn't in the config runs nothing" {
   with_gather(() => {
     ended = run_command(each("network --accept oak", "network --accept ash --accept oak"))

@@ -32,3 +32,11 @@ code=0
 "$PROGRAM" network > report || code=$?
 [ "$code" = 1 ]
 expect_every_item "\"fresh_copies\":$((lenders / 2)),\"easy_to_borrow\":false"
+
+# The missing export comes back with just under half of its lines, which have to be held back.
+head -n $(((items - 1) / 2)) network/all.tsv > network/half-1.tsv
+code=0
+"$PROGRAM" network > report || code=$?
+[ "$code" = 1 ]
+grep -qxF "lender-1: its converter's line count fell from $items to $(((items - 1) / 2))." report
+expect_every_item "\"fresh_copies\":$((lenders / 2)),\"easy_to_borrow\":false"
