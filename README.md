@@ -87,7 +87,7 @@ A list that loses half of its lines or fewer is still believed, even if it does 
 
 Keep out/last-good.json, which holds the lists to fall back on. A lender that is removed from the config, or renamed, loses its list at the next run, even if it was only left out for a night.
 
-`max_output_bytes` is the only limit on size, and it limits each converter, not the run. Every lender's output is held in memory, where a good list can take over 30 times its size. One 49 MB list of short ids, which the sample's limit allows, took 1.6 GB. Ten million different items took about 15 seconds and 3.4 GB.
+`max_output_bytes` is the only limit on size, and it limits each converter, not the run. Every lender's output is held in memory, where a good list can take over 30 times its size. One 49 MB list of short ids, which the sample's limit allows, took 1.6 GB, and one of four-character ids took 2 GB. Ten million different items took about 15 seconds and 3.4 GB.
 
 ## What's proved
 These hold for a whole night, whatever the config, the options, the converters' outcomes and the last good lists are. src/rules.stet states them, and src/feed.stet states the line format apart from its parser.
