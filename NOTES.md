@@ -13,6 +13,10 @@ None.
 7. A crash never leaves a half-written file, or loses a last good list.
 8. Unless staff accept it, a list with fewer than half the lines of the last good one never replaces it, and none of its lines is published.
 9. Accepting one lender's drop changes nothing for another lender, and never lets failed or malformed output in.
+10. A rerun never starts the converter of a lender that wasn't chosen, and never changes its list, status or age while it's in the config.
+11. A lender is fresh only if its converter's latest run that counts was tonight, and good. A run counts once its lists are saved.
+12. No crash pairs one run's lists with another's statuses.
+13. A rerun never starts a night.
 
 ## Other rules
 - A lender that has never had a good run is stale, with no items and no age.
@@ -24,9 +28,13 @@ None.
 - A night's raw output and old lists are freed before the merge.
 - A lender that is removed from the config, or renamed, loses its last good list at the next run, with no warning.
 - Output that is both short and malformed is reported as malformed.
-- `--accept` for a lender whose list isn't held back does nothing.
+- In a full run, `--accept` for a lender whose list isn't held back does nothing. In a rerun it still chooses that lender, even a fresh one.
 - Giving `--night` twice stops the run with code 2.
-- A second run on the same night runs every converter again. A lender that fails only then is stale, with an age of 0.
+- A second full run on the same night runs every converter again. A lender that fails only then is stale, with an age of 0.
+- The folder's latest run is the one that was saved last, even if an earlier one named a later night.
+- A rerun says "Ran only" even if it chose every lender.
+- A lender that one run drops, and that is then put back in the config, is a new lender, even on the same night.
+- If a fresh lender's list is removed from last-good.json by hand, or given another night, a rerun takes the lender as not yet run.
 - If a last good list is dated after tonight, the clock or `--night` was wrong. The list is kept, its age is null, and the report says to check the clock.
 - A stale list never expires.
 - A number of copies is decimal, and may have leading zeros.
@@ -41,4 +49,4 @@ None.
 - The folder and its out/ may be links. The run stops with code 2 if lenders.json is a link that leaves the folder, or a file in out/ is one that leaves out/.
 - A time zone that the machine doesn't have stops the run before any converter starts. With `--night`, the zone isn't needed, and isn't read.
 - A run refuses to start while another is using the folder.
-- If the gather is killed, its converters are too. If that's between its two saves, the new lists are kept but not published until the next run.
+- If the gather is killed, its converters are too. If that's between its two saves, the new lists are kept but not published until the next run, which may be a rerun.
