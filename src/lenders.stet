@@ -1,13 +1,14 @@
 // Decides which list stands for each lender tonight.
+import json { Json }
 import time { Date }
 import ./feed { Holdings }
 
-// Why a lender has no fresh list.
+// Why a lender has no fresh list. This is saved, so that a rerun can report it again.
 pub type Problem =
   | not_started(reason: Text)
   | exit_code(Int)
   | killed(signal: Int)
-  | timed_out(limit: Duration)
+  | timed_out(limit: time.Seconds)
   | too_much_output
   | needs_terminal
   | left_running
@@ -21,6 +22,17 @@ pub data GoodList { night: Date, holdings: Holdings }
 
 // The last good list of each lender that has had one, by its name.
 pub type LastGood = Map<Text, GoodList>
+
+// What a lender's own latest run left it as.
+pub type Verdict = fresh | stale(Problem)
+
+// How a run left the lenders. `last_errors` has what each stale one last wrote to standard error.
+pub data Run { night: Date, verdicts: Map<Text, Verdict>, last_errors: Map<Text, Text> }
+
+// What one run leaves for the next. It's all in one file, so that no crash can pair one run's lists
+// with another's verdicts. A file from before there were reruns has no `latest_run`.
+pub data Saved { lenders: LastGood, latest_run: Run? = none }
+pub Saved is Json { is_saved = true }
 
 pub type Standing = fresh(Holdings) | stale(Problem, GoodList?)
 
@@ -133,4 +145,24 @@ pub fn remember(standings: Standings, tonight: Date) -> LastGood {
   }
 
   last_good
+}
+
+fn Standing.verdict(self) -> Verdict {
+  match self {
+    :fresh(_) => :fresh
+    :stale(problem, _) => :stale(problem)
+  }
+}
+
+// Returns what a rerun has to know of this run, besides its lists.
+pub fn record(standings: Standings, last_errors: Map<Text, Text>, tonight: Date) -> Run {
+  var run = Run { night: tonight, verdicts: Map(), last_errors: Map() }
+  for name, standing in standings {
+    run.verdicts[name] = standing.verdict()
+    if standing is :stale(_, _) and last_errors.get(name) is some(line) {
+      run.last_errors[name] = line
+    }
+  }
+
+  run
 }

@@ -13,7 +13,7 @@ import zone
 import ./availability
 import ./config { Config }
 import ./converters { Runs }
-import ./lenders { LastGood }
+import ./lenders { Saved }
 import ./nights
 import ./outputs
 import ./report
@@ -59,12 +59,12 @@ fn gather(folder: Path, accept: [Text], named_night: Date?) -> u8 {
   }
 
   // The night is concluded from just what was asked for, read and run.
-  claim before conclude(_, setup, runs, last_good, accepted, tonight) {
+  claim before conclude(_, setup, runs, earlier, accepted, tonight) {
     (last settings.json_file<Config> returned read_setup and identical(read_setup, setup))
       and (last converters.run_all(given, _) returned ended
         and identical(given, setup)
         and identical(ended, runs))
-      and (last outputs.load_last_good returned loaded and identical(loaded, last_good))
+      and (last outputs.load_last_good returned loaded and identical(loaded, earlier))
       and (every name: Text { accepted.has(name) == accept.has(name) })
       and if named_night is some(named) {
         tonight == named
@@ -83,10 +83,10 @@ fn gather(folder: Path, accept: [Text], named_night: Date?) -> u8 {
   out: Path = "{folder}/out"
   _lock = outputs.lock(out)
   tonight = named_night else nights.night_at(zone.local(system.time_zone()).to_local(Clock.now()))
-  last_good = outputs.load_last_good(out)
+  earlier = outputs.load_last_good(out)
 
   runs = converters.run_all(setup, folder)
-  conclude(out, setup, runs, last_good, Set.of(accept), tonight)
+  conclude(out, setup, runs, earlier, Set.of(accept), tonight)
 }
 
 // Saves, publishes and reports the night, and returns the exit code.
@@ -94,7 +94,7 @@ fn conclude(
   out: Path,
   setup: Config,
   take runs: Runs,
-  take last_good: LastGood,
+  take earlier: Saved,
   accepted: Set<Text>,
   tonight: Date,
 ) -> u8 {
@@ -102,24 +102,24 @@ fn conclude(
   spec night = rules.Night {
     setup,
     outcomes: (old runs).outcomes,
-    last_good: old last_good,
+    last_good: (old earlier).lenders,
     accepted,
     date: tonight,
   }
 
-  claim before outputs.save_last_good(_, saved) { night.saves(saved) }
+  claim before outputs.save_last_good(_, saved) { night.saves(saved.lenders) }
   claim before outputs.publish(_, file) { night.publishes(file) }
 
   // Whatever its converter does, a lender that has a list is never left without one.
   claim before outputs.save_last_good(_, saved) {
     every name, _ in setup.lenders {
-      if night.last_good.has(name) { saved.has(name) }
+      if night.last_good.has(name) { saved.lenders.has(name) }
     }
   }
 
   // Unless staff accept it, no list loses over half of its lines, and none that would is shown.
   claim before outputs.save_last_good(_, saved) {
-    every name, list in saved {
+    every name, list in saved.lenders {
       if not accepted.has(name) and night.last_good.get(name) is some(had) {
         2 * list.holdings.size >= had.holdings.size
       }
@@ -144,20 +144,25 @@ fn conclude(
       }
   }
 
-  standings = lenders.settle(runs.outcomes, last_good, accepted)
+  standings = lenders.settle(runs.outcomes, earlier.lenders, accepted)
+  run = lenders.record(standings, runs.last_errors, tonight)
 
   // These are as large as the lists themselves, so they are freed before anything more is built.
   // test/memory.sh checks that.
-  _ = take last_good
+  _ = take earlier
   _ = take runs.outcomes
 
-  outputs.save_last_good(out, lenders.remember(standings, tonight))
+  outputs.save_last_good(out, Saved {
+    lenders: lenders.remember(standings, tonight),
+    latest_run: run,
+  })
+
   merged = availability.merge(standings, tonight, setup.easy_to_borrow_copies)
   proof rules.merge_follows_rules(night, standings, merged)
   proof rules.rules_hide_collapsed_lists(night, merged)
   outputs.publish(out, merged)
 
-  io.write_stdout(report.write(standings, runs.last_errors, tonight)) catch e {
+  io.write_stdout(report.write(standings, run.last_errors, tonight)) catch e {
     return io.report(report_lost, "gather: the file was published, but the report was lost: {e}")
   }
 

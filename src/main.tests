@@ -192,6 +192,19 @@ test "the report says what went wrong" {
   })
 }
 
+test "a run saves its night and its verdicts with the lists" {
+  with_gather(() => {
+    Exec.register("ash", Script { steps: [:stderr("a warning\n")] })
+    Exec.register("birch", Script { steps: [:stderr("no export\n")], code: 4 })
+    _ = run_command("network")
+    expect read_file("network/out/last-good.json")
+      == `{"lenders":{"ash":{"night":"2027-01-07","holdings":{}}},`
+        + `"latest_run":{"night":"2027-01-07",`
+        + `"verdicts":{"ash":"fresh","birch":{"stale":{"exit_code":4}}},`
+        + `"last_errors":{"birch":"no export"}}}`
+  })
+}
+
 test "a lost export doesn't wipe a good list, however many nights it recurs" {
   with_gather(() => {
     prints("ash", "dune\t2\nemma\t1\nivanhoe\t0\nkim\t0\nulysses\t0\n")

@@ -4,10 +4,7 @@ import error
 import io
 import json { Json }
 import ./availability { Availability }
-import ./lenders { LastGood }
-
-data Saved { lenders: LastGood }
-Saved is Json { is_saved = true }
+import ./lenders { LastGood, Saved }
 
 // Keeps other runs out until the result is dropped.
 pub fn lock(folder: Path) -> io.Lock {
@@ -18,7 +15,7 @@ pub fn lock(folder: Path) -> io.Lock {
 }
 
 // A damaged file stops the run, since carrying on would save over every last good list.
-pub fn load_last_good(folder: Path) -> LastGood {
+pub fn load_last_good(folder: Path) -> Saved {
   // Only a missing file means that there are no lists.
   claim if succeeds {
     io.read returned _ or io.read failed io.Error { reason: :missing, .. }
@@ -26,27 +23,26 @@ pub fn load_last_good(folder: Path) -> LastGood {
 
   // Whatever save_last_good wrote is read back the same.
   claim every io.read(_, _) returned contents {
-    every lenders: LastGood {
-      if json.spells(contents, Saved { lenders }) { succeeds and result == lenders }
+    every saved: Saved {
+      if json.spells(contents, saved) { succeeds and result == saved }
     }
   }
 
   path: Path = "{folder}/last-good.json"
-  contents = io.read(path) catch io.Error { reason: :missing, .. } { return LastGood() }
-  saved = json.decode_saved<Saved>(contents) catch e {
+  contents = io.read(path) catch io.Error { reason: :missing, .. } {
+    return Saved { lenders: LastGood() }
+  }
+
+  json.decode_saved<Saved>(contents) catch e {
     fail error.other("{path.display()} is damaged, so restore it or remove it: {e}")
   }
-
-  saved.lenders
 }
 
-pub fn save_last_good(folder: Path, take lenders: LastGood) {
+pub fn save_last_good(folder: Path, take saved: Saved) {
   claim if succeeds { io.save returned _ }
-  claim before io.save(_, contents, durable) {
-    durable and json.spells(contents, Saved { lenders })
-  }
+  claim before io.save(_, contents, durable) { durable and json.spells(contents, saved) }
 
-  io.save("{folder}/last-good.json", json.encode(Saved { lenders }))
+  io.save("{folder}/last-good.json", json.encode(saved))
 }
 
 // Each lender and each item has a line to itself, so that grep and diff work on the file.

@@ -58,8 +58,21 @@ test "quotes and backslashes in names and ids read back from both files" {
 
   holdings = Holdings.of_pairs([(name, 1)])
   lists = LastGood.of_pairs([(name, GoodList { night: tonight(), holdings })])
-  save_last_good("out", lists)
-  expect load_last_good("out") == lists
+  save_last_good("out", Saved { lenders: lists })
+  expect load_last_good("out") == Saved { lenders: lists }
+}
+
+test "any run reads back as it was saved" (saved: Saved) {
+  io.make_folders("out")
+  save_last_good("out", saved)
+  expect load_last_good("out") == saved
+}
+
+test "a file from before there were reruns has its lists, and no latest run" {
+  io.make_folders("out")
+  io.save("out/last-good.json", `{"lenders":{"ash":{"night":"2027-01-07","holdings":{"dune":2}}}}`)
+  saved = load_last_good("out")
+  expect saved.lenders["ash"].holdings["dune"] == 2 and saved.latest_run is none
 }
 
 test "a file that is JSON but has no lists is damaged, and isn't taken as empty" {
