@@ -140,12 +140,13 @@ fn Pool.advance(edit self) {
   }
 }
 
-// Runs each converter in `folder`. The outcomes are in the config's order.
-pub fn run_all(setup: Config, folder: Path) -> Runs {
-  claim result.outcomes.keys() == setup.lenders.keys()
+// Runs each chosen lender's converter in `folder`. The outcomes are in the config's order.
+pub fn run_all(setup: Config, chosen: Set<Text>, folder: Path) -> Runs {
+  claim result.outcomes.keys() == setup.lenders.keys().filter(name => chosen.has(name))
 
   var pool = Pool { max_output_bytes: setup.max_output_bytes }
   for name, converter in setup.lenders {
+    if not chosen.has(name) { continue }
     pool.wait_until_fewer_than(setup.max_running)
     pool.start(name, converter.command, setup.time_limit(converter), folder)
   }
@@ -154,6 +155,7 @@ pub fn run_all(setup: Config, folder: Path) -> Runs {
 
   var outcomes = Map<Text, Outcome>()
   for name, _ in setup.lenders {
+    if not chosen.has(name) { continue }
     outcomes[name] = pool.ended.outcomes.swap_remove(name) else panic("every converter has ended")
   }
 

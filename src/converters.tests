@@ -14,7 +14,7 @@ fn run_lenders(names: [Text], max_running: u8 = 8) -> Runs {
     lenders: converters,
   }
 
-  run_all(setup, ".")
+  run_all(setup, Set.of(names), ".")
 }
 
 fn printed(text: Str) -> Outcome { :printed(copy text.bytes) }

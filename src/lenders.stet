@@ -14,6 +14,7 @@ pub type Problem =
   | left_running
   | malformed(feed.Malformed)
   | collapsed(had_lines: Int, lines: Int)
+  | not_run
 
 // How a converter ended. Only one that succeeded has any output.
 pub type Outcome = printed(List<u8>) | failed(Problem)
@@ -33,6 +34,15 @@ pub data Run { night: Date, verdicts: Map<Text, Verdict>, last_errors: Map<Text,
 // with another's verdicts. A file from before there were reruns has no `latest_run`.
 pub data Saved { lenders: LastGood, latest_run: Run? = none }
 pub Saved is Json { is_saved = true }
+
+// Returns what the runs so far have made of a lender tonight. It's fresh only with tonight's list.
+pub fn Saved.verdict(self, name: Text, tonight: Date) -> Verdict {
+  match @latest_run?.verdicts.get(name) {
+    some(:stale(problem)) => :stale(problem)
+    some(:fresh) if @lenders.get(name)?.night == tonight => :fresh
+    some(:fresh) | none => :stale(:not_run)
+  }
+}
 
 pub type Standing = fresh(Holdings) | stale(Problem, GoodList?)
 
@@ -65,6 +75,18 @@ fn Slot.fill(take self, outcome: Outcome, is_accepted: Bool) -> Standing {
       }
 
       @commit(holdings)
+    }
+  }
+}
+
+// Leaves a lender that wasn't run as it was.
+fn Slot.carry_over(take self, verdict: Verdict) -> Standing {
+  match verdict {
+    :stale(problem) => @fall_back(problem)
+    :fresh => {
+      Slot { last_good } = take self
+      list = take last_good else panic("a fresh lender has a list")
+      :fresh(list.holdings)
     }
   }
 }
@@ -104,19 +126,32 @@ pub spec fn follows_from(
   }
 }
 
-// `accepted` names the lenders whose lists may drop by any number of lines.
-pub fn settle(outcomes: Map<Text, Outcome>, last_good: LastGood, accepted: Set<Text>) -> Standings {
-  claim result.keys() == outcomes.keys()
+// `names` has all of the lenders, and `outcomes` those that were run. `accepted` has the ones whose
+// lists may drop by any number of lines.
+pub fn settle(
+  names: [Text],
+  outcomes: Map<Text, Outcome>,
+  earlier: Saved,
+  accepted: Set<Text>,
+  tonight: Date,
+) -> Standings {
+  claim result.keys() == names
 
   // A lender has all of its own converter's output if that's good, or else its own last good list.
   claim every name, standing in result {
-    follows_from(standing, outcomes[name], last_good.get(name), accepted.has(name))
+    if outcomes.get(name) is some(outcome) {
+      follows_from(standing, outcome, earlier.lenders.get(name), accepted.has(name))
+    }
   }
 
   var standings = Standings()
-  for name, outcome in outcomes {
-    slot = Slot { last_good: last_good.get(name) }
-    standings[name] = slot.fill(outcome, accepted.has(name))
+  for name in names {
+    slot = Slot { last_good: earlier.lenders.get(name) }
+    standings[name] = if outcomes.get(name) is some(outcome) {
+      slot.fill(outcome, accepted.has(name))
+    } else {
+      slot.carry_over(earlier.verdict(name, tonight))
+    }
   }
 
   standings
@@ -154,14 +189,19 @@ fn Standing.verdict(self) -> Verdict {
   }
 }
 
-// Returns what a rerun has to know of this run, besides its lists.
-pub fn record(standings: Standings, last_errors: Map<Text, Text>, tonight: Date) -> Run {
+// Returns what a rerun has to know of this run, besides its lists. `last_errors` has a line, which
+// may be empty, for each lender that was run. The others keep theirs from `previous`.
+pub fn record(
+  standings: Standings,
+  last_errors: Map<Text, Text>,
+  previous: Run?,
+  tonight: Date,
+) -> Run {
   var run = Run { night: tonight, verdicts: Map(), last_errors: Map() }
   for name, standing in standings {
     run.verdicts[name] = standing.verdict()
-    if standing is :stale(_, _) and last_errors.get(name) is some(line) {
-      run.last_errors[name] = line
-    }
+    last_error = last_errors.get(name) else previous?.last_errors.get(name)
+    if standing is :stale(_, _) and last_error is some(line) { run.last_errors[name] = line }
   }
 
   run

@@ -7,7 +7,13 @@ fn monday_list() -> GoodList { GoodList { night: january(4), holdings: one_book(
 fn after_monday() -> LastGood { LastGood.of_pairs([("ash", monday_list())]) }
 
 fn settle_one(name: Text, outcome: Outcome) -> Standings {
-  settle(Map.of_pairs([(name, outcome)]), after_monday(), Set())
+  settle(
+    [name],
+    Map.of_pairs([(name, outcome)]),
+    Saved { lenders: after_monday() },
+    Set(),
+    january(5),
+  )
 }
 
 test "good output replaces the last good list" {
@@ -39,7 +45,8 @@ test "a list is held back only if it has fewer than half as many lines" {
   lines = each(0..=6)
   had = GoodList { night: january(4), holdings: feed.parse(empty_shelves(had_lines)) }
   outcomes = Map<Text, Outcome>.of_pairs([("ash", :printed(empty_shelves(lines)))])
-  standing = settle(outcomes, LastGood.of_pairs([("ash", had)]), Set())["ash"]
+  earlier = Saved { lenders: LastGood.of_pairs([("ash", had)]) }
+  standing = settle(["ash"], outcomes, earlier, Set(), january(5))["ash"]
   if lines < fewest {
     expect standing == :stale(:collapsed(had_lines, lines), had)
   } else {
@@ -51,4 +58,26 @@ test "a new lender that fails has no list, and one that has left is forgotten" {
   standings = settle_one("birch", :failed(:exit_code(1)))
   expect standings == Standings.of_pairs([("birch", :stale(:exit_code(1), none))])
   expect remember(standings, january(5)).is_empty()
+}
+
+// Ash's standing in a rerun on Monday that doesn't choose it.
+fn left_alone(verdict: Verdict?, list: GoodList?) -> Standing {
+  var run = Run { night: january(4), verdicts: Map(), last_errors: Map() }, lists = LastGood()
+  if verdict is some(had) { run.verdicts["ash"] = had }
+  if list is some(had) { lists["ash"] = had }
+  settle(["ash"], Map(), Saved { lenders: lists, latest_run: run }, Set(), january(4))["ash"]
+}
+
+test "a lender that isn't run keeps its verdict, even if its list is tonight's" (problem: Problem) {
+  expect left_alone(:fresh, monday_list()) == :fresh(one_book(1))
+  expect left_alone(:stale(problem), monday_list()) == :stale(problem, monday_list())
+  expect left_alone(:stale(problem), none) == :stale(problem, none)
+}
+
+test "a lender that isn't run is fresh only with both a fresh verdict and tonight's list" {
+  sunday_list = GoodList { ..monday_list(), night: january(3) }
+  expect left_alone(none, none) == :stale(:not_run, none)
+  expect left_alone(none, monday_list()) == :stale(:not_run, monday_list())
+  expect left_alone(:fresh, none) == :stale(:not_run, none)
+  expect left_alone(:fresh, sunday_list) == :stale(:not_run, sunday_list)
 }

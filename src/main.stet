@@ -1,9 +1,8 @@
-// gather FOLDER [--accept NAME]... [--night YYYY-MM-DD]
+// gather FOLDER [--only NAME]... [--accept NAME]... [--night YYYY-MM-DD]
 //
 // Runs the converters in FOLDER/lenders.json, and merges their lists into
 // FOLDER/out/availability.json.
 import cli
-import error
 import exec
 import io
 import settings
@@ -17,17 +16,22 @@ import ./lenders { Saved }
 import ./nights
 import ./outputs
 import ./report
+import ./reruns { Request }
 import ./rules
 
 // Runs each lender's converter, and merges their lists into one availability file.
 data Options {
   folder: cli.File,    // has lenders.json, and gets the results in out/
+  only: List<Text>,    // rerun this lender, and leave those that aren't chosen as they are
   accept: List<Text>,  // use this lender's list even if it has lost over half of its lines
   night: Date?,        // take this date as tonight, whatever the clock says
 }
 
 Options is cli.Cli {
-  folder as "FOLDER", accept as "--accept NAME", night as "--night YYYY-MM-DD"
+  folder as "FOLDER",
+  only as "--only NAME",
+  accept as "--accept NAME",
+  night as "--night YYYY-MM-DD"
 }
 
 // Only `conclude` writes the two files, so no other code can get around its rules.
@@ -48,24 +52,24 @@ const some_stale: u8 = 1
 const not_finished: u8 = 2
 const report_lost: u8 = 3
 
-fn gather(folder: Path, accept: [Text], named_night: Date?) -> u8 {
+fn gather(folder: Path, request: Request, named_night: Date?) -> u8 {
   // The lock is taken before the lists are read, and they are read before any converter starts.
   claim before outputs.load_last_good(_) { outputs.lock returned _ }
-  claim before converters.run_all(_, _) { outputs.load_last_good returned _ }
+  claim before converters.run_all(_, _, _) { outputs.load_last_good returned _ }
 
   // No converter starts if staff have accepted a name that isn't a lender's.
-  claim before converters.run_all(setup, _) {
-    every name in accept { setup.lenders.has(name) }
+  claim before converters.run_all(setup, _, _) {
+    every name in request.accept { setup.lenders.has(name) }
   }
 
   // The night is concluded from just what was asked for, read and run.
-  claim before conclude(_, setup, runs, earlier, accepted, tonight) {
+  claim before conclude(_, setup, runs, earlier, accepted, tonight, _) {
     (last settings.json_file<Config> returned read_setup and identical(read_setup, setup))
-      and (last converters.run_all(given, _) returned ended
+      and (last converters.run_all(given, _, _) returned ended
         and identical(given, setup)
         and identical(ended, runs))
       and (last outputs.load_last_good returned loaded and identical(loaded, earlier))
-      and (every name: Text { accepted.has(name) == accept.has(name) })
+      and (every name: Text { accepted.has(name) == request.accept.has(name) })
       and if named_night is some(named) {
         tonight == named
       } else {
@@ -76,17 +80,16 @@ fn gather(folder: Path, accept: [Text], named_night: Date?) -> u8 {
   claim if succeeds { last conclude returned result }
 
   setup = settings.json_file<Config>("{folder}/lenders.json")
-  if accept.first_where(name => not setup.lenders.has(name)) is some(unknown) {
-    fail error.other("--accept names {unknown}, which isn't a lender in lenders.json")
-  }
+  request.check_names(setup)
 
   out: Path = "{folder}/out"
   _lock = outputs.lock(out)
   tonight = named_night else nights.night_at(zone.local(system.time_zone()).to_local(Clock.now()))
   earlier = outputs.load_last_good(out)
+  if request.is_rerun() { reruns.check_night(earlier.latest_run, tonight) }
 
-  runs = converters.run_all(setup, folder)
-  conclude(out, setup, runs, earlier, Set.of(accept), tonight)
+  runs = converters.run_all(setup, request.choose(setup), folder)
+  conclude(out, setup, runs, earlier, Set.of(request.accept), tonight, request.is_rerun())
 }
 
 // Saves, publishes and reports the night, and returns the exit code.
@@ -97,6 +100,7 @@ fn conclude(
   take earlier: Saved,
   accepted: Set<Text>,
   tonight: Date,
+  is_rerun: Bool,
 ) -> u8 {
   proved require runs.outcomes.keys() == setup.lenders.keys()
   spec night = rules.Night {
@@ -144,8 +148,9 @@ fn conclude(
       }
   }
 
-  standings = lenders.settle(runs.outcomes, earlier.lenders, accepted)
-  run = lenders.record(standings, runs.last_errors, tonight)
+  standings = lenders.settle(setup.lenders.keys(), runs.outcomes, earlier, accepted, tonight)
+  run = lenders.record(standings, runs.last_errors, earlier.latest_run, tonight)
+  ran_only: List<Text>? = if is_rerun { runs.outcomes.keys() } else { none }
 
   // These are as large as the lists themselves, so they are freed before anything more is built.
   // test/memory.sh checks that.
@@ -162,7 +167,7 @@ fn conclude(
   proof rules.rules_hide_collapsed_lists(night, merged)
   outputs.publish(out, merged)
 
-  io.write_stdout(report.write(standings, run.last_errors, tonight)) catch e {
+  io.write_stdout(report.write(standings, run.last_errors, tonight, ran_only)) catch e {
     return io.report(report_lost, "gather: the file was published, but the report was lost: {e}")
   }
 
@@ -175,7 +180,8 @@ fn main() -> u8 {
   claim every gather(_, _, _) returned code { result == code }
 
   options = cli.read<Options>("gather", reject_repeats: true) catch e { return cli.report(e) }
-  gather(options.folder.path(), options.accept, options.night) catch e {
+  request = Request { only: options.only, accept: options.accept }
+  gather(options.folder.path(), request, options.night) catch e {
     io.report(not_finished, "gather: {e}")
   }
 }

@@ -336,6 +336,124 @@ test "a drop is judged against the saved list, whatever its night and its copies
   })
 }
 
+test "repairing one lender doesn't cost another whose export has gone" {
+  with_gather(() => {
+    prints("ash", "", code: 1)
+    _ = run_command("network")
+    prints("ash", "dune\t2\n")
+    prints("birch", "", code: 4)
+    expect run_command("network --only ash")
+      == CommandResult { stdout: "Night of 2027-01-07: 2 fresh, 0 stale.\nRan only: ash.\n" }
+    expect Exec.calls[2..] == [["ash"]]
+    expect published().contains(`"dune": {"copies":3,"fresh_copies":3,"easy_to_borrow":true`)
+  })
+}
+
+test "each chosen lender is run once, in the config's order" {
+  with_gather(() => {
+    _ = run_command("network")
+    options = each("--only birch --only ash --only birch", "--only birch --accept ash")
+    expect run_command("network {options}").stdout.ends_with("\nRan only: ash, birch.\n")
+    expect Exec.calls[2..] == [["ash"], ["birch", "--all"]]
+  })
+}
+
+test "a stale lender that isn't chosen is reported as before, whatever its new settings" {
+  with_gather(() => {
+    prints("birch", "dune\t1\nemma\t1\nkim\t1\n")
+    _ = run_command("network")
+    said = exec.ScriptStep.stderr("a \"quote\", a \\ and \u{1b}[2J\n")
+    Exec.register(
+      "birch",
+      each(
+        Script { steps: [said], code: 4 },
+        Script { steps: [said, :sleep(1h)] },
+        Script { steps: [said, :stdout("dune\t1\noops\n")] },
+        Script { steps: [said, :stdout("dune\t1\n")] },
+        Script { steps: [:stdout("x".repeat(1001))] },
+        Script { runnable: false },
+      ),
+    )
+    (summary, some(details)) = run_command("network").stdout.cut('\n') else panic("it has a line")
+    file = published()
+
+    prints("birch", "dune\t1\nemma\t1\nkim\t1\n")
+    write_file("network/lenders.json", two_lenders.replace("60", "7").replace("--all", "--new"))
+    for _ in 0..2 {
+      expect run_command("network --only ash")
+        == CommandResult { exit_code: 1, stdout: "{summary}\nRan only: ash.\n{details}" }
+      expect published() == file
+    }
+  })
+}
+
+test "a chosen lender is no longer quoted for what it said in an earlier run" {
+  with_gather(() => {
+    Exec.register("birch", Script { steps: [:stderr("no export\n")], code: 4 })
+    _ = run_command("network")
+    prints("birch", "", code: 5)
+    for name in ["birch", "ash"] {
+      expect run_command("network --only {name}").stdout
+        .ends_with("code 5.\n  It has had no good run yet, so it has no items.\n")
+    }
+  })
+}
+
+// Expects a run to stop with this message, having started nothing and changed neither file.
+fn expect_refusal(arguments: Str, message: Str) {
+  files: List<Text> = ["network/out/last-good.json", "network/out/availability.json"]
+  before = files.map(file => read_file(file))
+  starts = Exec.calls.size
+  expect run_command(arguments) == CommandResult { exit_code: 2, stderr: "gather: {message}\n" }
+  expect Exec.calls.size == starts and files.map(file => read_file(file)) == before
+}
+
+test "a rerun needs a run on record, which a file from before there were reruns isn't" {
+  with_gather(() => {
+    if each(false, true) {
+      write_file(
+        "network/out/last-good.json",
+        `{"lenders": {"ash": {"night": "2027-01-07", "holdings": {"dune": 1}}}}`,
+      )
+    }
+
+    expect_refusal(
+      "network --only ash",
+      "this folder has no run on record to rerun, so do a full run",
+    )
+  })
+}
+
+test "a rerun never starts a night, but can name the latest run's" {
+  with_gather(() => {
+    _ = run_command("network")
+    (wait, option, tonight) = each(
+      (13h, "", "2027-01-08"),
+      (-12h, "", "2027-01-06"),
+      (0s, " --night 2027-01-08", "2027-01-08"),
+      (0s, " --night 2027-01-06", "2027-01-06"),
+    )
+    move_clock(wait)
+    expect_refusal(
+      "network --only ash{option}",
+      "tonight is {tonight}, but the latest run was for 2027-01-07. "
+        + "Do a full run to start tonight, or name that run's night with --night 2027-01-07",
+    )
+    expect run_command("network --only ash --night 2027-01-07").exit_code == 0
+  })
+}
+
+test "choosing a name that isn't in the config runs nothing" {
+  with_gather(() => {
+    _ = run_command("network")
+    option = each("--only", "--accept")
+    expect_refusal(
+      "network --only ash {option} oak",
+      "{option} names oak, which isn't a lender in lenders.json",
+    )
+  })
+}
+
 test "accepting a name that isn't in the config runs nothing" {
   with_gather(() => {
     ended = run_command(each("network --accept oak", "network --accept ash --accept oak"))

@@ -17,6 +17,7 @@ fn describe_problem(problem: Problem) -> Text {
     :malformed(Malformed { line_number, flaw }) =>
       "its converter printed malformed output: line {line_number} {flaw.message}"
     :collapsed(had_lines, lines) => "its converter's line count fell from {had_lines} to {lines}"
+    :not_run => "its converter hasn't been run yet"
   }
 }
 
@@ -27,9 +28,16 @@ fn describe_fallback(kept: GoodList?, tonight: Date) -> Text {
   "Kept its list of {list.night}, {age.with_noun("night", "nights")} old."
 }
 
-pub fn write(standings: Standings, last_errors: Map<Text, Text>, tonight: Date) -> Text {
+// `ran_only` has the lenders that a rerun chose, and is none for a full run.
+pub fn write(
+  standings: Standings,
+  last_errors: Map<Text, Text>,
+  tonight: Date,
+  ran_only: List<Text>? = none,
+) -> Text {
   fresh = standings.count((_, standing) => standing is :fresh(_))
   var report = "Night of {tonight}: {fresh} fresh, {standings.size - fresh} stale.\n"
+  if ran_only is some(names) { report.add("Ran only: {names.join(", ")}.\n") }
   for name, standing in standings {
     :stale(problem, kept) = standing else continue
     report.add("{name}: {describe_problem(problem)}.\n")

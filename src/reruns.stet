@@ -1,0 +1,43 @@
+// Decides which lenders a run is for, and whether a rerun may go ahead.
+import error
+import time { Date }
+import ./config { Config }
+import ./lenders { Run }
+
+// What staff asked for, by the options of the same names.
+pub data Request { only: List<Text>, accept: List<Text> }
+
+pub fn Request.is_rerun(self) -> Bool { not @only.is_empty() }
+
+fn check_option(option: LogLine, names: [Text], setup: Config) {
+  if names.first_where(name => not setup.lenders.has(name)) is some(unknown) {
+    fail error.other("{option} names {unknown}, which isn't a lender in lenders.json")
+  }
+}
+
+pub fn Request.check_names(self, setup: Config) {
+  check_option("--accept", @accept, setup)
+  check_option("--only", @only, setup)
+}
+
+// A rerun never starts a night, since the lenders that it leaves alone would have no run in it.
+pub fn check_night(latest_run: Run?, tonight: Date) {
+  run = latest_run
+    else fail error.other("this folder has no run on record to rerun, so do a full run")
+
+  if run.night != tonight {
+    fail error.other(
+      "tonight is {tonight}, but the latest run was for {run.night}. Do a full run to start tonight, or name that run's night with --night {run.night}"
+    )
+  }
+}
+
+// Returns the lenders whose converters are to be run.
+pub fn Request.choose(self, setup: Config) -> Set<Text> {
+  var chosen = Set<Text>()
+  for name, _ in setup.lenders {
+    if not @is_rerun() or @only.has(name) or @accept.has(name) { chosen.add(name) }
+  }
+
+  chosen
+}
