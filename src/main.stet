@@ -1,4 +1,4 @@
-// gather FOLDER [--only NAME]... [--accept NAME]... [--night YYYY-MM-DD]
+// gather FOLDER [--only NAME]... [--retry] [--accept NAME]... [--night YYYY-MM-DD]
 //
 // Runs the converters in FOLDER/lenders.json, and merges their lists into
 // FOLDER/out/availability.json.
@@ -23,6 +23,7 @@ import ./rules
 data Options {
   folder: cli.File,    // has lenders.json, and gets the results in out/
   only: List<Text>,    // rerun this lender, and leave those that aren't chosen as they are
+  retry: Bool,         // rerun every lender that isn't fresh
   accept: List<Text>,  // use this lender's list even if it has lost over half of its lines
   night: Date?,        // take this date as tonight, whatever the clock says
 }
@@ -88,7 +89,7 @@ fn gather(folder: Path, request: Request, named_night: Date?) -> u8 {
   earlier = outputs.load_last_good(out)
   if request.is_rerun() { reruns.check_night(earlier.latest_run, tonight) }
 
-  runs = converters.run_all(setup, request.choose(setup), folder)
+  runs = converters.run_all(setup, request.choose(setup, earlier, tonight), folder)
   conclude(out, setup, runs, earlier, Set.of(request.accept), tonight, request.is_rerun())
 }
 
@@ -180,7 +181,7 @@ fn main() -> u8 {
   claim every gather(_, _, _) returned code { result == code }
 
   options = cli.read<Options>("gather", reject_repeats: true) catch e { return cli.report(e) }
-  request = Request { only: options.only, accept: options.accept }
+  request = Request { only: options.only, retry: options.retry, accept: options.accept }
   gather(options.folder.path(), request, options.night) catch e {
     io.report(not_finished, "gather: {e}")
   }

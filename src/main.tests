@@ -220,7 +220,7 @@ test "a lost export doesn't wipe a good list, however many nights it recurs" {
         Night of {night}: 1 fresh, 1 stale.
         ash: its converter's line count fell from 5 to {lines}.
           Kept its list of 2027-01-07, {age} old.
-          If the drop is real, run again with --accept and this lender's name.
+          If the drop is real, run again with --retry --accept and this lender's name.
         """
       expect run_command("network") == CommandResult { exit_code: 1, stdout: "{stdout}\n" }
       expect published().contains(`"dune": {"copies":3,"fresh_copies":1,"easy_to_borrow":false`)
@@ -265,7 +265,7 @@ test "an accepted list is the one to fall back on, and malformed output is never
         Night of 2027-03-01: 1 fresh, 1 stale.
         ash: its converter's line count fell from 5 to 2.
           Kept its list of 2027-02-27, 2 nights old.
-          If the drop is real, run again with --accept and this lender's name.
+          If the drop is real, run again with --retry --accept and this lender's name.
         """,
     )
 
@@ -276,7 +276,7 @@ test "an accepted list is the one to fall back on, and malformed output is never
         Night of 2027-03-02: 1 fresh, 1 stale.
         birch: its converter's line count fell from 2 to 0.
           Kept its list of 2027-03-01, 1 night old.
-          If the drop is real, run again with --accept and this lender's name.
+          If the drop is real, run again with --retry --accept and this lender's name.
         """,
     )
 
@@ -327,10 +327,10 @@ test "a drop is judged against the saved list, whatever its night and its copies
         ash: its converter's line count fell from 1 to 0.
           It said: no export today
           Kept its list of 2027-01-06, 4 nights old.
-          If the drop is real, run again with --accept and this lender's name.
+          If the drop is real, run again with --retry --accept and this lender's name.
         elm: its converter's line count fell from 4 to 1.
           Kept its list of 2027-01-12, which is after tonight. Check the clock.
-          If the drop is real, run again with --accept and this lender's name.
+          If the drop is real, run again with --retry --accept and this lender's name.
         """,
     )
   })
@@ -346,6 +346,42 @@ test "repairing one lender doesn't cost another whose export has gone" {
       == CommandResult { stdout: "Night of 2027-01-07: 2 fresh, 0 stale.\nRan only: ash.\n" }
     expect Exec.calls[2..] == [["ash"]]
     expect published().contains(`"dune": {"copies":3,"fresh_copies":3,"easy_to_borrow":true`)
+  })
+}
+
+test "a retry runs the stale lenders, and an accepted one even if it's fresh" {
+  with_gather(() => {
+    prints("birch", "", code: 1)
+    _ = run_command("network")
+    prints("birch", "dune\t1\n")
+    (options, chosen) = each(
+      ("--retry", "birch"),
+      ("--retry --only birch --accept birch", "birch"),
+      ("--retry --only ash", "ash, birch"),
+      ("--retry --accept ash", "ash, birch"),
+    )
+    expect run_command("network {options}")
+      == CommandResult { stdout: "Night of 2027-01-07: 2 fresh, 0 stale.\nRan only: {chosen}.\n" }
+    expect Exec.calls[2..].map(call => call[0]).join(", ") == chosen
+  })
+}
+
+test "a retry with nobody to run still publishes, by the config as it is now" {
+  with_gather(() => {
+    _ = run_command("network")
+    without_birch = two_lenders.replace(`, "birch": {"command": ["birch", "--all"]}`, "")
+    write_file("network/lenders.json", without_birch.replace(": 3,", ": 2,"))
+    expect run_command("network --retry")
+      == CommandResult { stdout: "Night of 2027-01-07: 1 fresh, 0 stale.\nRan no converters.\n" }
+    expect Exec.calls.size == 2
+    expect_published([("ash", Modeled { is_fresh: true, copies: [2, 1, 0, 0], age: 0 })], 2)
+
+    // Birch went with its list, so it comes back as a new lender.
+    write_file("network/lenders.json", two_lenders)
+    expect run_command("network --only ash").stdout.ends_with(
+      "birch: its converter hasn't been run yet.\n  It has had no good run yet, so it has no items.\n"
+    )
+    expect run_command("network --retry").stdout.ends_with("0 stale.\nRan only: birch.\n")
   })
 }
 
@@ -418,7 +454,7 @@ test "a rerun needs a run on record, which a file from before there were reruns 
     }
 
     expect_refusal(
-      "network --only ash",
+      each("network --only ash", "network --retry"),
       "this folder has no run on record to rerun, so do a full run",
     )
   })
@@ -435,7 +471,7 @@ test "a rerun never starts a night, but can name the latest run's" {
     )
     move_clock(wait)
     expect_refusal(
-      "network --only ash{option}",
+      each("network --only ash", "network --retry") + option,
       "tonight is {tonight}, but the latest run was for 2027-01-07. "
         + "Do a full run to start tonight, or name that run's night with --night 2027-01-07",
     )
@@ -448,7 +484,7 @@ test "choosing a name that isn't in the config runs nothing" {
     _ = run_command("network")
     option = each("--only", "--accept")
     expect_refusal(
-      "network --only ash {option} oak",
+      "network {each("--only ash", "--retry")} {option} oak",
       "{option} names oak, which isn't a lender in lenders.json",
     )
   })

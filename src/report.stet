@@ -37,7 +37,12 @@ pub fn write(
 ) -> Text {
   fresh = standings.count((_, standing) => standing is :fresh(_))
   var report = "Night of {tonight}: {fresh} fresh, {standings.size - fresh} stale.\n"
-  if ran_only is some(names) { report.add("Ran only: {names.join(", ")}.\n") }
+  if ran_only is some(names) {
+    report.add(
+      if names.is_empty() { "Ran no converters.\n" } else { "Ran only: {names.join(", ")}.\n" }
+    )
+  }
+
   for name, standing in standings {
     :stale(problem, kept) = standing else continue
     report.add("{name}: {describe_problem(problem)}.\n")
@@ -47,7 +52,7 @@ pub fn write(
 
     report.add("  {describe_fallback(kept, tonight)}\n")
     if problem is :collapsed(_, _) {
-      report.add("  If the drop is real, run again with --accept and this lender's name.\n")
+      report.add("  If the drop is real, run again with --retry --accept and this lender's name.\n")
     }
   }
 

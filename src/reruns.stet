@@ -2,12 +2,12 @@
 import error
 import time { Date }
 import ./config { Config }
-import ./lenders { Run }
+import ./lenders { Run, Saved }
 
 // What staff asked for, by the options of the same names.
-pub data Request { only: List<Text>, accept: List<Text> }
+pub data Request { only: List<Text>, retry: Bool, accept: List<Text> }
 
-pub fn Request.is_rerun(self) -> Bool { not @only.is_empty() }
+pub fn Request.is_rerun(self) -> Bool { @retry or not @only.is_empty() }
 
 fn check_option(option: LogLine, names: [Text], setup: Config) {
   if names.first_where(name => not setup.lenders.has(name)) is some(unknown) {
@@ -33,10 +33,12 @@ pub fn check_night(latest_run: Run?, tonight: Date) {
 }
 
 // Returns the lenders whose converters are to be run.
-pub fn Request.choose(self, setup: Config) -> Set<Text> {
+pub fn Request.choose(self, setup: Config, earlier: Saved, tonight: Date) -> Set<Text> {
   var chosen = Set<Text>()
   for name, _ in setup.lenders {
-    if not @is_rerun() or @only.has(name) or @accept.has(name) { chosen.add(name) }
+    is_named = @only.has(name) or @accept.has(name)
+    is_retried = @retry and earlier.verdict(name, tonight) is :stale(_)
+    if not @is_rerun() or is_named or is_retried { chosen.add(name) }
   }
 
   chosen
