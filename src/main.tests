@@ -633,7 +633,7 @@ fn Plan.script(self) -> Script {
 
   fault = @fault else return Script { steps: [:stdout(lines)] }
   match fault {
-    :crashes => Script { steps: [:stdout(lines)], code: 1 }
+    :crashes => Script { steps: [:stdout(lines), :stderr(lines)], code: 1 }
     :hangs => Script { steps: [:stdout(lines), :sleep(1h)] }
     :garbles => Script { steps: [:stdout(lines + "oops\n")] }
     :stops_mid_line => Script { steps: [:stdout(lines + "kim\t1")] }
@@ -686,51 +686,130 @@ fn expect_published(model: [(Text, Modeled)], threshold: Int) {
   expect file.at("items").entries().count() == items
 }
 
+// The options that make a run a rerun. With `names_night`, it gives the latest run's by --night.
+data Rerun { only: [Bool; 4], retry: Bool, names_night: Bool }
+
+// `latest` is the latest run's night, and `nights_since` is how far the clock has gone past that.
+// `entries` has what that run's report said of each lender.
+data Model {
+  lists: [Modeled; 4] = [Modeled {}; 4],
+  entries: List<Text> = List.filled(4, not_run_entry),
+  latest: Text? = none,
+  nights_since: Int = 0,
+}
+
+const not_run_entry =
+  "its converter hasn't been run yet.\n  It has had no good run yet, so it has no items."
+
+// Returns the rest of a lender's line in the report, and the indented lines below it.
+fn entry_in(report: Str, name: Str) -> Text {
+  (_, some(rest)) = report.cut_text("\n{name}: ") else return ""
+  lines = rest.lines()
+  lines[..1 + (lines[1..].find_where(line => not line.starts_with("  ")) else lines.size - 1)].join(
+    "\n"
+  )
+}
+
+// Runs the command, and expects it to do as the model does.
+fn Model.run(edit self, night: Night, rerun: Rerun?) {
+  move_clock(24h * night.nights_passed)
+  @nights_since += night.nights_passed
+  write_file("network/lenders.json", night.config())
+  for i, plan in night.plans { Exec.register("convert-{i}", plan.script()) }
+
+  var command = night.command(), chosen = night.lenders(), nights_on = @nights_since
+  starts = Exec.calls.size
+  if rerun is some(asked) {
+    only = night.lenders().filter(i => asked.only[i])
+    retry = asked.retry or only.is_empty()
+    command += only.map(i => " --only '{names[i]}'").join("") + if retry { " --retry" } else { "" }
+    chosen.retain(i => asked.only[i] or night.accepts[i] or (retry and not @lists[i].is_fresh))
+    if asked.names_night and @latest is some(latest) {
+      command += " --night {latest}"
+      nights_on = 0
+    }
+
+    if @latest is none or nights_on != 0 {
+      refused = run_command(command)
+      expect refused.exit_code == 2 and refused.stderr.contains("full run")
+      expect Exec.calls.size == starts
+      return
+    }
+  }
+
+  @nights_since -= nights_on
+  var drops = List<Text>()
+  for i, plan in night.plans {
+    had = @lists[i]
+    lines = plan.copies.count(copies => copies is not none)
+    is_held_back = plan.fault is none and not night.accepts[i] and lines < had.lines - lines
+    if is_held_back and chosen.has(i) {
+      drops.push("\n{names[i]}: its converter's line count fell from {had.lines} to {lines}.\n")
+    }
+
+    @lists[i] = if night.absent == i {
+      Modeled {}
+    } else if not chosen.has(i) {
+      had
+    } else if plan.fault is none and not is_held_back {
+      var copies = [0; 4]
+      for t, printed in plan.copies { copies[t] = printed else 0 }
+      Modeled { is_fresh: true, copies, lines, age: 0 }
+    } else {
+      Modeled { ..had, is_fresh: false, age: had.age.map(age => age + nights_on) }
+    }
+  }
+
+  model = night.lenders().map(i => (names[i], @lists[i]))
+  fresh = model.count(((_, lender)) => lender.is_fresh)
+  ended = run_command(command)
+  expect Exec.calls[starts..].map(call => call[0]) == chosen.map(i => "convert-{i}")
+  expect ended.exit_code == if fresh == model.size { 0 } else { 1 }
+  expect_published(model, night.threshold)
+  @latest = json.parse(published()).at("night").text()
+
+  second_line = if rerun is none {
+    ""
+  } else if chosen.is_empty() {
+    "Ran no converters.\n"
+  } else {
+    "Ran only: {chosen.map(i => names[i]).join(", ")}.\n"
+  }
+
+  expect ended.stdout.contains(": {fresh} fresh, {model.size - fresh} stale.\n{second_line}")
+  expect ended.stdout.contains("\nRan ") == (rerun is not none)
+  expect drops.all(drop => ended.stdout.contains(drop))
+  left_held_back =
+    night.lenders().count(i => not chosen.has(i) and @entries[i].contains("If the drop is real"))
+  expect ended.stdout.count("If the drop is real") == drops.size + left_held_back
+  for i in night.lenders() {
+    entry = entry_in(ended.stdout, names[i])
+    expect entry.is_empty() == @lists[i].is_fresh
+    if chosen.has(i) { @entries[i] = entry } else { expect entry == @entries[i] }
+  }
+
+  if night.absent is some(i) { @entries[i] = not_run_entry }
+}
+
 test "any week of nights matches the model" (week: Week) {
   with_gather(() => {
-    var lists = [Modeled {}, Modeled {}, Modeled {}, Modeled {}]
-    for night in week {
-      move_clock(24h * night.nights_passed)
-      write_file("network/lenders.json", night.config())
-      var drops = List<Text>()
-      for i, plan in night.plans {
-        Exec.register("convert-{i}", plan.script())
-        lines = plan.copies.count(copies => copies is not none)
-        is_held_back =
-          plan.fault is none and not night.accepts[i] and lines < lists[i].lines - lines
-        if is_held_back and night.absent != i {
-          drops.push(
-            "\n{names[i]}: its converter's line count fell from {lists[i].lines} to {lines}.\n"
-          )
-        }
+    var model = Model {}
+    for night in week { model.run(night, none) }
+  })
+}
 
-        lists[i] = if night.absent == i {
-          Modeled {}
-        } else if plan.fault is none and not is_held_back {
-          var copies = [0; 4]
-          for t, printed in plan.copies { copies[t] = printed else 0 }
-          Modeled { is_fresh: true, copies, lines, age: 0 }
-        } else {
-          Modeled {
-            ..lists[i],
-            is_fresh: false,
-            age: lists[i].age.map(age => age + night.nights_passed),
-          }
-        }
-      }
+type Reruns = List<(Night, Rerun)> where it.size <= 4
 
-      model = night.lenders().map(i => (names[i], lists[i]))
-      fresh = model.count(((_, lender)) => lender.is_fresh)
-      ended = run_command(night.command())
-      expect ended.exit_code == if fresh == model.size { 0 } else { 1 }
-      expect ended.stdout.contains(": {fresh} fresh, {model.size - fresh} stale.\n")
-      for (name, lender) in model {
-        expect ended.stdout.contains("\n{name}: ") != lender.is_fresh
-      }
-
-      expect drops.all(drop => ended.stdout.contains(drop))
-      expect ended.stdout.count("If the drop is real") == drops.size
-      expect_published(model, night.threshold)
+test "any reruns before and after two nights match the model" (
+  early: (Night, Rerun)?,
+  nights: [(Night, Reruns); 2],
+) {
+  with_gather(() => {
+    var model = Model {}
+    if early is some((night, rerun)) { model.run(night, rerun) }
+    for (first, later) in nights {
+      model.run(first, none)
+      for (night, rerun) in later { model.run(night, rerun) }
     }
   })
 }
