@@ -530,6 +530,17 @@ test "two gathers at once act as if one ran after the other" {
   with_gather(() => check_concurrent("network", "network", busy: ["another gather"]))
 }
 
+test "two reruns at once act as if one ran after the other" {
+  with_gather(() => {
+    _ = run_command("network")
+    prints("ash", "dune\t5\n")
+    prints("birch", "", code: 1)
+    check_concurrent("network --only ash", each("network --only birch", "network"), busy: [
+      "another gather",
+    ])
+  })
+}
+
 // check_all_or_nothing doesn't fit here, since a converter that is killed rightly gives a third
 // state, in which its lender is stale.
 test "whatever fails or is killed, the file is whole and no good list is lost" {
@@ -571,6 +582,54 @@ test "whatever fails or is killed, the file is whole and no good list is lost" {
 
     birch = Modeled { is_fresh: true, copies: [1, 0, 0, 0], age: 0 }
     expect_published([("ash", ash), ("birch", birch)], 3)
+  })
+}
+
+test "whatever fails or is killed, a rerun publishes one run's lists with that run's statuses" {
+  with_gather(() => {
+    // Cedar is stale throughout, and is there for the last rerun to choose.
+    prints("cedar", "", code: 1)
+    write_file(
+      "network/lenders.json",
+      two_lenders.replace(`"birch":`, `"cedar": {"command": ["cedar"]}, "birch":`),
+    )
+    _ = run_command("network")
+    move_clock(24h)
+    prints("ash", "", code: 4)
+    _ = run_command("network")
+    old_file = published()
+    old_lists = read_file("network/out/last-good.json")
+
+    // Ash and birch change places, in a rerun, a second full run or the next night's.
+    prints("ash", "emma\t7\ndune\t8\n")
+    prints("birch", "", code: 4)
+    (options, night, nights_on) =
+      each(("--retry --only birch", "2027-01-08", 0), ("", "2027-01-08", 0), ("", "2027-01-09", 1))
+    ended = simulate(() => run_command("network --night {night} {options}"))
+    power_loss()
+    left = published()
+    is_saved = read_file("network/out/last-good.json") != old_lists
+    if ended.exit_code is 0 | 1 { expect left != old_file }
+    if left != old_file { expect is_saved }
+
+    rerun = run_command("network --only cedar --night {night}")
+    expect rerun.exit_code == if is_saved or nights_on == 0 { 1 } else { 2 }
+    if not is_saved {
+      expect published() == old_file
+      return
+    }
+
+    // The faults may have spoiled ash's converter too, but then it isn't for the earlier reason.
+    expect not rerun.stdout.contains("ash: its converter exited with code 4")
+    ash = if rerun.stdout.contains("\nash: ") {
+      Modeled { copies: [2, 1, 0, 0], age: 1 + nights_on }
+    } else {
+      Modeled { is_fresh: true, copies: [8, 7, 0, 0], age: 0 }
+    }
+
+    birch = Modeled { copies: [1, 0, 0, 0], age: nights_on }
+    expect_published([("ash", ash), ("cedar", Modeled {}), ("birch", birch)], 3)
+    if left != old_file { expect published() == left }
   })
 }
 
