@@ -499,6 +499,96 @@ test "accepting a name that isn't in the config runs nothing" {
   })
 }
 
+// Writes a config in which each lender's program has the lender's name.
+fn configure(lender_names: [Text]) {
+  entries = lender_names.map(name => "\"{name}\": \{\"command\": [\"{name}\"]}")
+  write_file(
+    "network/lenders.json",
+    `{"easy_to_borrow_copies": 2, "timeout_seconds": 5, "max_output_bytes": 10000, "lenders": {`
+      + entries.join(", ")
+      + "}}",
+  )
+}
+
+test "a morning's repair, from start to end" {
+  with_gather(() => {
+    configure(["ash", "birch", "cedar", "elm"])
+    write_file(
+      "network/out/last-good.json",
+      `
+        {"lenders": {
+          "ash": {"night": "2027-02-27", "holdings": {"dune": 1, "emma": 1, "ivanhoe": 1, "kim": 1, "ulysses": 1}},
+          "cedar": {"night": "2027-02-28", "holdings": {"emma": 2}}
+        }}
+        `,
+    )
+    prints("ash", "dune\t1\nemma\t1\n")
+    prints("birch", "dune\t1\nkim\t2\n")
+    Exec.register("cedar", Script { steps: [:stderr("catalog is locked\n")], code: 3 })
+    prints("elm", "dune,1\n")
+    ash_and_cedar = """
+      ash: its converter's line count fell from 5 to 2.
+        Kept its list of 2027-02-27, 2 nights old.
+        If the drop is real, run again with --retry --accept and this lender's name.
+      cedar: its converter exited with code 3.
+        It said: catalog is locked
+        Kept its list of 2027-02-28, 1 night old.
+      """
+    expect_stale_report(
+      "network --night 2027-03-01",
+      """
+        Night of 2027-03-01: 1 fresh, 3 stale.
+        {ash_and_cedar}
+        elm: its converter printed malformed output: line 1 isn't an item, a tab and a number of copies.
+          It has had no good run yet, so it has no items.
+        """,
+    )
+
+    Exec.register("birch", Script { steps: [:stderr("export already taken\n")], code: 4 })
+    prints("cedar", "emma\t1\n")
+    prints("elm", "dune\t1\n")
+    expect_stale_report(
+      "network --night 2027-03-01 --only elm",
+      "Night of 2027-03-01: 2 fresh, 2 stale.\nRan only: elm.\n{ash_and_cedar}",
+    )
+
+    refused = run_command("network --night 2027-03-02 --retry")
+    expect refused.exit_code == 2 and refused.stdout.is_empty()
+    expect refused.stderr.contains("2027-03-01")
+    expect run_command("network --night 2027-03-01 --retry --accept ash")
+      == CommandResult { stdout: "Night of 2027-03-01: 4 fresh, 0 stale.\nRan only: ash, cedar.\n" }
+
+    configure(["ash", "birch", "cedar", "elm", "oak"])
+    prints("elm", "")
+    prints("oak", "kim\t1\n")
+    birch = """
+      birch: its converter exited with code 4.
+        It said: export already taken
+        Kept its list of 2027-03-01, 0 nights old.
+      """
+    expect_stale_report(
+      "network --night 2027-03-01 --accept elm --only birch --only birch",
+      """
+        Night of 2027-03-01: 3 fresh, 2 stale.
+        Ran only: birch, elm.
+        {birch}
+        oak: its converter hasn't been run yet.
+          It has had no good run yet, so it has no items.
+        """,
+    )
+
+    prints("birch", "dune\t1\nkim\t2\n")
+    expect_stale_report(
+      "network --night 2027-03-01 --only oak",
+      "Night of 2027-03-01: 4 fresh, 1 stale.\nRan only: oak.\n{birch}",
+    )
+
+    configure(["ash", "cedar", "elm", "oak"])
+    expect run_command("network --night 2027-03-01 --retry")
+      == CommandResult { stdout: "Night of 2027-03-01: 4 fresh, 0 stale.\nRan no converters.\n" }
+  })
+}
+
 test "a report that nobody reads doesn't hold back the file" {
   with_gather(() => {
     process = start_command("network")

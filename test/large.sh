@@ -1,5 +1,6 @@
 #!/bin/sh
-# Gathers a million lines with the built program, $PROGRAM, and then falls back on half of them.
+# Gathers a million lines with the built program, $PROGRAM, falls back on half of them, and then
+# reruns that half.
 set -eu
 
 lenders=${LENDERS:-20}
@@ -24,19 +25,26 @@ expect_every_item() {
   [ "$found" = "$items" ] || { echo "expected $items items with $1, but got $found"; exit 1; }
 }
 
-"$PROGRAM" network > report
+gather() { "$PROGRAM" network --night 2027-01-07 "$@" > report; }
+
+gather
 expect_every_item "\"fresh_copies\":$lenders,\"easy_to_borrow\":true"
 
 rm network/half-1.tsv
 code=0
-"$PROGRAM" network > report || code=$?
+gather || code=$?
 [ "$code" = 1 ]
 expect_every_item "\"fresh_copies\":$((lenders / 2)),\"easy_to_borrow\":false"
 
 # The missing export comes back with just under half of its lines, which have to be held back.
 head -n $(((items - 1) / 2)) network/all.tsv > network/half-1.tsv
 code=0
-"$PROGRAM" network > report || code=$?
+gather || code=$?
 [ "$code" = 1 ]
 grep -qxF "lender-1: its converter's line count fell from $items to $(((items - 1) / 2))." report
 expect_every_item "\"fresh_copies\":$((lenders / 2)),\"easy_to_borrow\":false"
+
+# That export is repaired once the other has gone, so only a rerun can make everyone fresh.
+mv network/half-0.tsv network/half-1.tsv
+gather --retry
+expect_every_item "\"fresh_copies\":$lenders,\"easy_to_borrow\":true"

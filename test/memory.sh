@@ -26,13 +26,13 @@ pad_copies_to() {
 }
 
 peak_kb() {
-  /usr/bin/time -f %M -o peak "$PROGRAM" network > report
+  /usr/bin/time -f %M -o peak "$PROGRAM" network --night 2027-01-07 "$@" > report
   cat peak
 }
 
 # A run peaks up to 5% above the baseline, or over 20% above if it holds on to either.
 expect_freed() {
-  peak=$(peak_kb)
+  peak=$(shift; peak_kb "$@")
   [ "$peak" -le $((baseline * 114 / 100)) ] || {
     echo "with $1, peak memory rose from $baseline KB to $peak KB"
     exit 1
@@ -42,6 +42,7 @@ expect_freed() {
 pad_copies_to 1
 baseline=$(peak_kb)
 expect_freed "old lists"
+expect_freed "lists that a rerun carries over" --retry
 
 rm network/out/last-good.json
 pad_copies_to 150
