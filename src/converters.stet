@@ -143,10 +143,18 @@ fn Pool.advance(edit self) {
 // Runs each chosen lender's converter in `folder`. The outcomes are in the config's order.
 pub fn run_all(setup: Config, chosen: Set<Text>, folder: Path) -> Runs {
   claim result.outcomes.keys() == setup.lenders.keys().filter(name => chosen.has(name))
+  claim every name, _ in setup.lenders { result.outcomes.has(name) == chosen.has(name) }
 
+  // Only a chosen lender's converter is ever started.
+  claim never uses exec.start except [Pool.start]
+  claim before Pool.start(_, name, command, _, _) {
+    chosen.has(name) and setup.lenders.get(name) is some(converter) and command == converter.command
+  }
+
+  names = setup.lenders.keys().filter(name => chosen.has(name))
   var pool = Pool { max_output_bytes: setup.max_output_bytes }
-  for name, converter in setup.lenders {
-    if not chosen.has(name) { continue }
+  for name in names {
+    converter = setup.lenders[name]
     pool.wait_until_fewer_than(setup.max_running)
     pool.start(name, converter.command, setup.time_limit(converter), folder)
   }
@@ -154,8 +162,9 @@ pub fn run_all(setup: Config, chosen: Set<Text>, folder: Path) -> Runs {
   while not pool.captures.is_empty() { pool.advance() }
 
   var outcomes = Map<Text, Outcome>()
-  for name, _ in setup.lenders {
-    if not chosen.has(name) { continue }
+  for at, name in names {
+    invariant outcomes.keys() == names[..at]
+
     outcomes[name] = pool.ended.outcomes.swap_remove(name) else panic("every converter has ended")
   }
 

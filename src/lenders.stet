@@ -126,6 +126,21 @@ pub spec fn follows_from(
   }
 }
 
+pub spec fn is_carried_over(
+  standing: Standing,
+  verdict: Verdict?,
+  last_good: GoodList?,
+  tonight: Date,
+) -> Bool {
+  if verdict is some(:fresh) and last_good is some(list) and list.night == tonight {
+    standing is :fresh(holdings) and identical(holdings, list.holdings)
+  } else {
+    standing is :stale(problem, kept)
+      and identical(kept, last_good)
+      and problem == if verdict is some(:stale(earlier)) { earlier } else { :not_run }
+  }
+}
+
 // `names` has all of the lenders, and `outcomes` those that were run. `accepted` has the ones whose
 // lists may drop by any number of lines.
 pub fn settle(
@@ -135,12 +150,21 @@ pub fn settle(
   accepted: Set<Text>,
   tonight: Date,
 ) -> Standings {
+  proved require names.all_distinct(name => name)
   claim result.keys() == names
 
   // A lender has all of its own converter's output if that's good, or else its own last good list.
+  // One that wasn't run is as it was.
   claim every name, standing in result {
     if outcomes.get(name) is some(outcome) {
       follows_from(standing, outcome, earlier.lenders.get(name), accepted.has(name))
+    } else {
+      is_carried_over(
+        standing,
+        earlier.latest_run?.verdicts.get(name),
+        earlier.lenders.get(name),
+        tonight,
+      )
     }
   }
 
@@ -197,6 +221,14 @@ pub fn record(
   previous: Run?,
   tonight: Date,
 ) -> Run {
+  claim result.night == tonight and result.verdicts.keys() == standings.keys()
+  claim every name, standing in standings {
+    match standing {
+      :fresh(_) => result.verdicts[name] is :fresh
+      :stale(problem, _) => result.verdicts[name] == :stale(problem)
+    }
+  }
+
   var run = Run { night: tonight, verdicts: Map(), last_errors: Map() }
   for name, standing in standings {
     run.verdicts[name] = standing.verdict()

@@ -48,6 +48,10 @@ claim never uses outputs.save_last_good except [conclude]
 claim never uses outputs.publish except [conclude]
 claim never uses conclude except [gather]
 
+// Nothing starts a program but the run of the chosen converters.
+claim never uses programs except [converters.run_all]
+claim never uses converters.run_all except [gather]
+
 const all_fresh: u8 = 0
 const some_stale: u8 = 1
 const not_finished: u8 = 2
@@ -58,9 +62,37 @@ fn gather(folder: Path, request: Request, named_night: Date?) -> u8 {
   claim before outputs.load_last_good(_) { outputs.lock returned _ }
   claim before converters.run_all(_, _, _) { outputs.load_last_good returned _ }
 
-  // No converter starts if staff have accepted a name that isn't a lender's.
+  // No converter starts if staff have given a name that isn't a lender's.
   claim before converters.run_all(setup, _, _) {
-    every name in request.accept { setup.lenders.has(name) }
+    (every name in request.accept { setup.lenders.has(name) })
+      and every name in request.only { setup.lenders.has(name) }
+  }
+
+  // A rerun starts nothing and writes nothing unless the latest run was tonight.
+  spec asks_for_rerun = request.retry or request.only.size > 0
+  claim before converters.run_all(_, _, _) {
+    if asks_for_rerun {
+      last outputs.load_last_good returned loaded
+        and loaded.latest_run is some(run)
+        and if named_night is some(named) {
+          run.night == named
+        } else {
+          last nights.night_at returned clocked and run.night == clocked
+        }
+    }
+  }
+
+  // A full run is for everyone, and a rerun for just those that are named or retried.
+  claim before converters.run_all(setup, chosen, _) {
+    last outputs.load_last_good returned loaded and every name: Text {
+      chosen.has(name)
+        == (setup.lenders.has(name)
+          and (not asks_for_rerun
+            or request.only.has(name)
+            or request.accept.has(name)
+            or (request.retry
+              and not rules.was_left_fresh(loaded.lenders, loaded.latest_run, name))))
+    }
   }
 
   // The night is concluded from just what was asked for, read and run.
@@ -103,16 +135,21 @@ fn conclude(
   tonight: Date,
   is_rerun: Bool,
 ) -> u8 {
-  proved require runs.outcomes.keys() == setup.lenders.keys()
+  // A lender is left out only if there has been a run tonight.
+  proved require every name, _ in setup.lenders {
+    runs.outcomes.has(name) or earlier.latest_run?.night == tonight
+  }
+
   spec night = rules.Night {
     setup,
     outcomes: (old runs).outcomes,
     last_good: (old earlier).lenders,
+    latest_run: (old earlier).latest_run,
     accepted,
     date: tonight,
   }
 
-  claim before outputs.save_last_good(_, saved) { night.saves(saved.lenders) }
+  claim before outputs.save_last_good(_, saved) { night.saves(saved) }
   claim before outputs.publish(_, file) { night.publishes(file) }
 
   // Whatever its converter does, a lender that has a list is never left without one.

@@ -22,6 +22,8 @@ pub fn Request.check_names(self, setup: Config) {
 
 // A rerun never starts a night, since the lenders that it leaves alone would have no run in it.
 pub fn check_night(latest_run: Run?, tonight: Date) {
+  claim succeeds == (latest_run?.night == tonight)
+
   run = latest_run
     else fail error.other("this folder has no run on record to rerun, so do a full run")
 
@@ -32,13 +34,21 @@ pub fn check_night(latest_run: Run?, tonight: Date) {
   }
 }
 
+fn Request.chooses(self, name: Text, earlier: Saved, tonight: Date) -> Bool {
+  is_named = @only.has(name) or @accept.has(name)
+  is_retried = @retry and earlier.verdict(name, tonight) is :stale(_)
+  not @is_rerun() or is_named or is_retried
+}
+
 // Returns the lenders whose converters are to be run.
 pub fn Request.choose(self, setup: Config, earlier: Saved, tonight: Date) -> Set<Text> {
+  claim every name: Text {
+    result.has(name) == (setup.lenders.has(name) and @chooses(name, earlier, tonight))
+  }
+
   var chosen = Set<Text>()
   for name, _ in setup.lenders {
-    is_named = @only.has(name) or @accept.has(name)
-    is_retried = @retry and earlier.verdict(name, tonight) is :stale(_)
-    if not @is_rerun() or is_named or is_retried { chosen.add(name) }
+    if @chooses(name, earlier, tonight) { chosen.add(name) }
   }
 
   chosen

@@ -6,12 +6,15 @@ import time { Date }
 import ./availability { Availability, Item, Offer, Status }
 import ./config { Config }
 import ./feed
-import ./lenders { LastGood, Outcome, Standing, Standings }
+import ./lenders { LastGood, Outcome, Run, Saved, Standing, Standings }
 
+// `outcomes` has only the lenders that were chosen. `last_good` and `latest_run` are as the run
+// found them.
 pub spec data Night {
   setup: Config,
   outcomes: Map<Text, Outcome>,
   last_good: LastGood,
+  latest_run: Run?,
   accepted: Set<Text>,
   date: Date,
 }
@@ -33,9 +36,25 @@ spec fn Night.good_output(self, name: Text) -> [u8]? {
   }
 }
 
-pub spec fn Night.is_fresh(self, name: Text) -> Bool { @good_output(name) is not none }
+// The latest run left the lender fresh, with a list of that run's night.
+pub spec fn was_left_fresh(last_good: LastGood, latest_run: Run?, name: Text) -> Bool {
+  latest_run is some(run)
+    and run.verdicts.get(name) is some(:fresh)
+    and last_good.get(name)?.night == run.night
+}
 
-pub spec fn Night.saves(self, saved: LastGood) -> Bool {
+// The lender wasn't chosen, and an earlier run tonight left it fresh.
+spec fn Night.stays_fresh(self, name: Text) -> Bool {
+  not @outcomes.has(name)
+    and @latest_run?.night == @date
+    and was_left_fresh(@last_good, @latest_run, name)
+}
+
+pub spec fn Night.is_fresh(self, name: Text) -> Bool {
+  @good_output(name) is not none or @stays_fresh(name)
+}
+
+spec fn Night.saves_lists(self, saved: LastGood) -> Bool {
   every name: Text {
     if not @setup.lenders.has(name) {
       not saved.has(name)
@@ -49,6 +68,22 @@ pub spec fn Night.saves(self, saved: LastGood) -> Bool {
   }
 }
 
+spec fn Night.records(self, run: Run) -> Bool {
+  run.night == @date
+    and (every name: Text { run.verdicts.has(name) == @setup.lenders.has(name) })
+    and every name, verdict in run.verdicts {
+      (verdict is :fresh) == @is_fresh(name)
+        and if not @outcomes.has(name)
+            and @latest_run?.verdicts.get(name) is some(:stale(problem)) {
+              verdict == :stale(problem)
+            }
+    }
+}
+
+pub spec fn Night.saves(self, saved: Saved) -> Bool {
+  @saves_lists(saved.lenders) and saved.latest_run is some(run) and @records(run)
+}
+
 spec fn Night.status(self, name: Text) -> Status {
   if @is_fresh(name) { :fresh } else { :stale }
 }
@@ -57,14 +92,18 @@ spec fn Night.last_good_night(self, name: Text) -> Date? {
   if @is_fresh(name) { @date } else { @last_good.get(name)?.night }
 }
 
+spec fn Night.kept_copies(self, name: Text, id: Text) -> Int {
+  kept = @last_good.get(name) else return 0
+  kept.holdings.get(id) else 0
+}
+
 spec fn Night.fresh_copies(self, name: Text, id: Text) -> Int {
+  if @stays_fresh(name) { return @kept_copies(name, id) }
   if @good_output(name) is some(output) { feed.copies_printed(output, id) } else { 0 }
 }
 
 spec fn Night.stale_copies(self, name: Text, id: Text) -> Int {
-  if @is_fresh(name) { return 0 }
-  kept = @last_good.get(name) else return 0
-  kept.holdings.get(id) else 0
+  if @is_fresh(name) { 0 } else { @kept_copies(name, id) }
 }
 
 spec fn Night.copies(self, name: Text, id: Text) -> Int {
@@ -116,18 +155,42 @@ pub spec fn Night.shows_no_collapsed_list(self, file: Availability) -> Bool {
   }
 }
 
-// All that is saved or published of a lender follows from its good output and its last good list.
+// All that is saved or published of a lender follows from its good output and what was saved of it.
 pub proof fn accepting_excuses_only_a_drop(night: Night, accepted: Set<Text>, name: Text) {
   spec other = Night { ..night, accepted }
 
   // It doesn't matter to a lender which of the others are accepted.
   claim if accepted.has(name) == night.accepted.has(name) {
     other.good_output(name) == night.good_output(name)
+      and other.is_fresh(name) == night.is_fresh(name)
   }
 
-  // An accepted lender is fresh exactly when its converter succeeded with well-formed output.
-  claim if accepted.has(name) {
+  // An accepted lender is fresh exactly when its converter succeeded with well-formed output. That
+  // leaves out only one that stays fresh without being run, which `gather` rules out.
+  claim if accepted.has(name) and not night.stays_fresh(name) {
     other.is_fresh(name)
       == (night.outcomes.get(name) is some(:printed(output)) and feed.is_well_formed(output))
+  }
+}
+
+// A rerun that starts from what a run saved, and doesn't choose a lender, shows that lender just as
+// the run did. That run may be a rerun too, so this holds however many there are.
+pub proof fn rerun_leaves_others_alone(
+  first: Night,
+  saved: Saved,
+  rerun: Night,
+  name: Text,
+  id: Text,
+) {
+  require first.saves(saved), first.setup.lenders.has(name)
+  require rerun.last_good == saved.lenders, rerun.latest_run == saved.latest_run
+  require rerun.date == first.date, not rerun.outcomes.has(name)
+  claim rerun.status(name) == first.status(name)
+  claim rerun.last_good_night(name) == first.last_good_night(name)
+  claim rerun.copies(name, id) == first.copies(name, id)
+  claim rerun.fresh_copies(name, id) == first.fresh_copies(name, id)
+
+  if first.good_output(name) is some(output) {
+    feed.list_has_copies_printed(saved.lenders[name].holdings, output, id)
   }
 }

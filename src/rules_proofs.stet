@@ -2,8 +2,13 @@
 part of rules
 
 spec fn Night.gives(self, name: Text, standing: Standing) -> Bool {
-  @outcomes.get(name) is some(outcome)
-    and lenders.follows_from(standing, outcome, @last_good.get(name), @accepted.has(name))
+  if @outcomes.get(name) is some(outcome) {
+    lenders.follows_from(standing, outcome, @last_good.get(name), @accepted.has(name))
+  } else {
+    @latest_run is some(run)
+      and run.night == @date
+      and lenders.is_carried_over(standing, run.verdicts.get(name), @last_good.get(name), @date)
+  }
 }
 
 proof fn status_follows_rules(night: Night, name: Text, standing: Standing) {
