@@ -30,6 +30,7 @@ None.
 - Output that is both short and malformed is reported as malformed.
 - In a full run, `--accept` for a lender whose list isn't held back does nothing. In a rerun it still chooses that lender, even a fresh one.
 - Giving `--night` twice stops the run with code 2.
+- `--retry` may be given twice, and means the same.
 - A second full run on the same night runs every converter again. A lender that fails only then is stale, with an age of 0.
 - The folder's latest run is the one that was saved last, even if an earlier one named a later night.
 - A rerun says "Ran only" even if it chose every lender.

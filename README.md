@@ -32,7 +32,9 @@ birch: its converter couldn't be started: no such file or folder.
 
 | Option | Meaning |
 |-|-|
-| `--accept NAME` | Uses this lender's list on this run, however many lines it has lost. It excuses no other failure, and may be repeated. A name that isn't in the config stops the run |
+| `--only NAME` | Reruns this lender, fresh or stale. It may be repeated. A name that isn't in the config stops the run |
+| `--retry` | Reruns every lender that isn't fresh |
+| `--accept NAME` | Uses this lender's list on this run, however many lines it has lost. In a rerun it also chooses the lender. It excuses no other failure, and may be repeated. A name that isn't in the config stops the run |
 | `--night YYYY-MM-DD` | Takes this date as tonight, whatever the clock says. Anything but a real date in that form stops the run |
 
 | Setting | Meaning |
@@ -61,12 +63,56 @@ A converter that loses its export may still exit with 0, as `cat ash.tsv | sort`
 ```text
 ash: its converter's line count fell from 40000 to 3000.
   Kept its list of 2027-01-06, 1 night old.
-  If the drop is real, run again with --accept and this lender's name.
+  If the drop is real, run again with --retry --accept and this lender's name.
 ```
 
 It's held back every night until it recovers or staff accept it. Lines with 0 copies count, in both lists. A lender with no last good list, or an empty one, is never held back.
 
 A list that loses half of its lines or fewer is still believed, even if it does so night after night.
+
+## A morning's repair
+A run with `--only` or `--retry` is a rerun, and starts only the converters that they and `--accept` choose. Any other is a full run, and starts them all. Say that last night's full run reported this:
+
+```text
+Night of 2027-03-01: 1 fresh, 3 stale.
+ash: its converter's line count fell from 5 to 2.
+  Kept its list of 2027-02-27, 2 nights old.
+  If the drop is real, run again with --retry --accept and this lender's name.
+cedar: its converter exited with code 3.
+  It said: catalog is locked
+  Kept its list of 2027-02-28, 1 night old.
+elm: its converter printed malformed output: line 1 isn't an item, a tab and a number of copies.
+  It has had no good run yet, so it has no items.
+```
+
+Staff repair elm's converter, and run it alone. Birch stays fresh, even if its export has gone by now. The report and the exit code still cover every lender:
+
+```text
+$ out/main network --only elm
+Night of 2027-03-01: 2 fresh, 2 stale.
+Ran only: elm.
+ash: its converter's line count fell from 5 to 2.
+  Kept its list of 2027-02-27, 2 nights old.
+  If the drop is real, run again with --retry --accept and this lender's name.
+cedar: its converter exited with code 3.
+  It said: catalog is locked
+  Kept its list of 2027-02-28, 1 night old.
+```
+
+Then cedar's catalog is unlocked, and ash confirms its drop. But it's now past noon, and a rerun never starts a night, so they have to name the one that they are repairing:
+
+```text
+$ out/main network --retry --accept ash
+gather: tonight is 2027-03-02, but the latest run was for 2027-03-01. Do a full run to start tonight, or name that run's night with --night 2027-03-01
+$ out/main network --retry --accept ash --night 2027-03-01
+Night of 2027-03-01: 4 fresh, 0 stale.
+Ran only: ash, cedar.
+```
+
+- A chosen lender is judged against its last good list, even tonight's. If it was fresh and now fails, it's stale, with an age of 0.
+- The config is read anew. A changed threshold applies to every item, and a removed lender goes, with its list. A changed command or limit matters when that lender is next run. A new lender is stale until it's run, and `--retry` chooses it.
+- A rerun publishes the whole file even if it chooses nobody, and then says `Ran no converters.` So it also publishes a run that was killed after saving its lists.
+- A folder last written by a version without reruns needs a full run first, which uses its lists as before. That version can't read last-good.json afterwards, unless its `latest_run` is removed.
 
 ## The availability file
 ```json
@@ -85,16 +131,20 @@ A list that loses half of its lines or fewer is still believed, even if it does 
 
 `copies` includes stale lenders' copies, and `fresh_copies` doesn't. A night lasts from noon to noon in the machine's time zone (or TZ's), and has its evening's date. A run that is scheduled near noon could count a night twice or not at all, so give it `--night`.
 
-Keep out/last-good.json, which holds the lists to fall back on. A lender that is removed from the config, or renamed, loses its list at the next run, even if it was only left out for a night.
+Keep out/last-good.json, which holds the lists to fall back on, and the latest run's night, statuses and "It said" lines. A lender that is removed from the config, or renamed, loses its list at the next run, even if it was only left out for a night.
 
 `max_output_bytes` is the only limit on size, and it limits each converter, not the run. Every lender's output is held in memory, where a good list can take over 30 times its size. One 49 MB list of short ids, which the sample's limit allows, took 1.6 GB, and one of four-character ids took 2 GB. Ten million different items took about 15 seconds and 3.4 GB.
 
 ## What's proved
-These hold for a whole night, whatever the config, the options, the converters' outcomes and the last good lists are. src/rules.stet states them, and src/feed.stet states the line format apart from its parser.
+These hold for a whole run, whatever the config, the options, the converters' outcomes and the saved file are. src/rules.stet states them, and src/feed.stet states the line format apart from its parser.
 - Every lender in the config is published once, and nobody else is.
-- A lender is fresh exactly when its converter succeeded, all of its output is in the line format, and it's accepted or has at least half the lines of any last good list. Its list then has exactly those lines, and is saved with tonight's date. Otherwise it's stale, and its last good list and that list's night are saved unchanged. No other lender's outcome affects this.
+- A full run chooses every lender, and a rerun just those that `--only` or `--accept` names, and with `--retry` those that aren't fresh. Only a chosen lender's converter is started.
+- A rerun starts no converter, and writes neither file, unless the latest run was tonight.
+- A chosen lender is fresh exactly when its converter succeeded, all of its output is in the line format, and it's accepted or has at least half the lines of any last good list. Its list then has exactly those lines, and is saved with tonight's date. Otherwise it's stale, and its last good list and that list's night are saved unchanged. No other lender's outcome affects this.
+- A lender that isn't chosen keeps its saved list, and has the status, age and copies that the run before gave it. It's fresh exactly when a run tonight left it fresh, with tonight's list.
+- Each run's night, and every lender's status, go into the same save as its lists.
 - Unless staff accept it, a list with fewer than half the lines of the last good one never replaces it, and all that is published of that lender comes from the last good one.
-- Accepting a lender changes nothing for another, and never lets failed or malformed output in. No converter starts if an accepted name isn't in the config.
+- Accepting a lender changes nothing for another, and never lets failed or malformed output in. No converter starts if `--accept` or `--only` gives a name that isn't in the config.
 - Tonight is the date that `--night` gives, if there is one.
 - No list is saved for a lender that has left the config.
 - A fresh lender has tonight's date and an age of 0. A stale one has the night of its last good run, and the number of nights since. The age is null if that night is after tonight, and both are null if it has had no good run.
@@ -105,7 +155,7 @@ These are proved of single steps:
 - A converter succeeds exactly when it's reported to have exited with 0, with all of its output read, and it stayed within the size limit. Each piece of output is added whole, or all of the output is discarded.
 - Malformed output is refused with the number of its first wrong line.
 - A local date and time belongs to the night that began at the latest noon.
-- What is written to last-good.json reads back as the same lists. A file that can't be read is never taken as a missing one, and the converters start only once the lists are loaded.
+- What is written to last-good.json reads back as the same lists and statuses. A file that can't be read is never taken as a missing one, and the converters start only once the lists are loaded.
 
 The proofs start from the config and the options as they were parsed, the local time, and what the system reports of each converter. They end at the values that go into availability.json, before those become text. They don't say that a run finishes, or that a list is complete: a converter that loses up to half of its lines and still exits with 0 is believed.
 
@@ -117,7 +167,8 @@ The program checks that no sum overflows, and that each converter starts and end
 - Starting the converters, giving each lender its own converter's output, the limits on time and number, stopping a runaway, and that one converter can't spoil another's run, even if it's slow to start or file descriptors or processes run short. The shortage of processes is simulated.
 - Finding the local time, in zones on both sides of UTC, and refusing a zone that is unknown.
 - The text of availability.json, by reading it back, with quotes and backslashes in names and ids.
-- The report, and refusing a damaged last-good.json.
-- The whole command, by comparing it with a model over generated weeks. That has four lenders that come and go, four items, lists that grow and shrink, drops that may be accepted, a changing threshold and a clock that may be set back.
+- The report, including what a rerun repeats of a lender that it didn't choose.
+- Refusing a damaged last-good.json, and reading one from before there were reruns.
+- The whole command, by comparing it with a model over generated weeks and reruns. That has four lenders that come and go, four items, lists that grow and shrink, drops that may be accepted, a changing threshold and a clock that may be set back.
 - That raw output and old lists are freed before the merge, by comparing the peak memory of real runs.
-- That a kill, a power cut, a failing disk or a second run leaves whole files and loses no good list.
+- That a kill, a power cut, a failing disk or a second run leaves whole files, loses no good list, and never pairs one run's lists with another's statuses.
