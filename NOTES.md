@@ -1,22 +1,25 @@
 # Notes
 
 ## Open questions
-None.
+- Should an expired list still hold back a much shorter one? The ticket on expiry says that a lender's next good run "starts it afresh, with no step by staff", but doesn't name rule 8. So rule 8 stands: output with fewer than half the lines of the expired list isn't a good run, and needs `--accept`. Otherwise a converter that has lost its export would turn fresh, with no items and no report, just by staying broken. The price is that a lender whose collection really halved needs that one step.
+- Should an expired list be erased? The ticket says that it "is dropped", which is taken to mean from the availability file. It stays in last-good.json, by rules 2, 8 and 10, so one wrong `--night` or setting loses nothing.
 
 ## Rules that must always hold
 1. Every lender appears exactly once in the availability file, either fresh or stale.
 2. A lender whose converter fails, times out or prints a malformed line keeps its last good list, unchanged.
 3. A converter's output is used whole or not at all, and only if every line parses.
-4. A stale lender's copies are shown, but never make an item easy to borrow.
+4. A stale lender's copies are shown unless its list has expired, but never make an item easy to borrow.
 5. A stale list's age is the number of whole nights since its last good run.
 6. One lender's broken converter never costs another lender its fresh list.
 7. A crash never leaves a half-written file, or loses a last good list.
 8. Unless staff accept it, a list with fewer than half the lines of the last good one never replaces it, and none of its lines is published.
 9. Accepting one lender's drop changes nothing for another lender, and never lets failed or malformed output in.
-10. A rerun never starts the converter of a lender that wasn't chosen, and never changes its list, status or age while it's in the config.
+10. A rerun never starts the converter of a lender that wasn't chosen, and never changes its saved list, status or age while it's in the config.
 11. A lender is fresh only if its converter's latest run that counts was tonight, and good. A run counts once its lists are saved.
 12. No crash pairs one run's lists with another's statuses.
 13. A rerun never starts a night.
+14. No copy from a list older than `max_stale_nights` is ever published.
+15. One lender's expiry changes nothing that is published of another.
 
 ## Other rules
 - A lender that has never had a good run is stale, with no items and no age.
@@ -37,7 +40,9 @@ None.
 - A lender that one run drops, and that is then put back in the config, is a new lender, even on the same night.
 - If a fresh lender's list is removed from last-good.json by hand, or given another night, a rerun takes the lender as not yet run.
 - If a last good list is dated after tonight, the clock or `--night` was wrong. The list is kept, its age is null, and the report says to check the clock.
-- A stale list never expires.
+- A stale list has expired if its age is more than `max_stale_nights`. One that is dated after tonight hasn't, and without the setting none has.
+- Each run and rerun judges expiry anew, for every lender. So an expired list is shown again if the setting is raised or removed, or the night is set back.
+- A `max_stale_nights` of null is the same as leaving it out.
 - A number of copies is decimal, and may have leading zeros.
 - A line with 0 copies is well formed, but the lender isn't listed for that item. An item with no copies is left out.
 - A config with no lenders is refused.
