@@ -3,7 +3,7 @@ import json { Json }
 import time { Date }
 import ./feed { Copies, Holdings }
 import ./lenders { Standing, Standings }
-import ./nights
+import ./nights { MaxAge }
 
 // At least 1, or an item with only stale copies would be easy to borrow.
 pub type Threshold = Int where it >= 1
@@ -73,17 +73,22 @@ pub spec fn tonights_copies(standing: Standing, id: Text) -> Copies {
   if standing is :fresh(holdings) { copies_in(holdings, id) } else { 0 }
 }
 
-pub spec fn shown_copies(standing: Standing, id: Text) -> Copies {
+pub spec fn shown_copies(standing: Standing, id: Text, tonight: Date, max_age: MaxAge?) -> Copies {
   if standing is :stale(_, some(kept)) {
-    copies_in(kept.holdings, id)
+    if nights.has_expired(kept.night, tonight, max_age) { 0 } else { copies_in(kept.holdings, id) }
   } else {
     tonights_copies(standing, id)
   }
 }
 
-pub spec fn offers(all: [MapEntry<Text, Standing>], id: Text) -> [Offer] {
+pub spec fn offers(
+  all: [MapEntry<Text, Standing>],
+  id: Text,
+  tonight: Date,
+  max_age: MaxAge?,
+) -> [Offer] {
   all.flat_map(lender => {
-    copies = shown_copies(lender.value, id)
+    copies = shown_copies(lender.value, id, tonight, max_age)
     status: Status = if lender.value is :fresh(_) { :fresh } else { :stale }
     if copies == 0 { [] } else { [Offer { lender: lender.key, copies, status }] }
   })
@@ -94,12 +99,14 @@ pub spec fn is_merged(
   item: Item,
   id: Text,
   all: [MapEntry<Text, Standing>],
+  tonight: Date,
   threshold: Threshold,
+  max_age: MaxAge?,
 ) -> Bool {
-  item.copies == all.sum(lender => shown_copies(lender.value, id))
+  item.copies == all.sum(lender => shown_copies(lender.value, id, tonight, max_age))
     and item.fresh_copies == all.sum(lender => tonights_copies(lender.value, id))
     and item.easy_to_borrow == (item.fresh_copies >= threshold)
-    and item.lenders == offers(all, id)
+    and item.lenders == offers(all, id, tonight, max_age)
 }
 
 fn Item.add(edit self, take offer: Offer, threshold: Threshold) {
@@ -150,9 +157,14 @@ fn add_list(
   }
 }
 
-fn merge_items(standings: Standings, threshold: Threshold) -> Items {
+fn merge_items(
+  standings: Standings,
+  tonight: Date,
+  threshold: Threshold,
+  max_age: MaxAge?,
+) -> Items {
   claim every id: Text {
-    is_merged(item_or_empty(result, id), id, standings.entry_list(), threshold)
+    is_merged(item_or_empty(result, id), id, standings.entry_list(), tonight, threshold, max_age)
   }
 
   claim every _, item in result { item.copies > 0 }
@@ -161,8 +173,9 @@ fn merge_items(standings: Standings, threshold: Threshold) -> Items {
   for name, standing in standings {
     match standing {
       :fresh(holdings) => add_list(edit items, name, holdings, :fresh, threshold)
-      :stale(_, some(kept)) => add_list(edit items, name, kept.holdings, :stale, threshold)
-      :stale(_, none) => {}
+      :stale(_, some(kept)) if not nights.has_expired(kept.night, tonight, max_age) =>
+        add_list(edit items, name, kept.holdings, :stale, threshold)
+      :stale(_, _) => {}
     }
   }
 
@@ -174,19 +187,32 @@ pub spec fn is_merge_of(
   standings: Standings,
   tonight: Date,
   threshold: Threshold,
+  max_age: MaxAge?,
 ) -> Bool {
   file.night == tonight
     and file.easy_to_borrow_copies == threshold
     and (every name: Text { file.lenders.has(name) == standings.has(name) })
     and (every name, standing in standings { is_described(file.lenders[name], standing, tonight) })
     and (every id: Text {
-      is_merged(item_or_empty(file.items, id), id, standings.entry_list(), threshold)
+      is_merged(
+        item_or_empty(file.items, id),
+        id,
+        standings.entry_list(),
+        tonight,
+        threshold,
+        max_age,
+      )
     })
     and every _, item in file.items { item.copies > 0 }
 }
 
-pub fn merge(standings: Standings, tonight: Date, threshold: Threshold) -> Availability {
-  claim is_merge_of(result, standings, tonight, threshold)
+pub fn merge(
+  standings: Standings,
+  tonight: Date,
+  threshold: Threshold,
+  max_age: MaxAge?,
+) -> Availability {
+  claim is_merge_of(result, standings, tonight, threshold, max_age)
 
   // Nobody is told that an item is easy to borrow unless a lender confirmed a copy tonight.
   claim every id, item in result.items {
@@ -202,6 +228,6 @@ pub fn merge(standings: Standings, tonight: Date, threshold: Threshold) -> Avail
     night: tonight,
     easy_to_borrow_copies: threshold,
     lenders: described,
-    items: merge_items(standings, threshold),
+    items: merge_items(standings, tonight, threshold, max_age),
   }
 }

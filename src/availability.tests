@@ -9,8 +9,8 @@ fn stale_since(day: Int, holdings: Holdings) -> Standing {
 }
 
 // Merges on 7 January, with a threshold of 3.
-fn merge_two(ash: Standing, birch: Standing) -> Availability {
-  merge(Standings.of_pairs([("ash", ash), ("birch", birch)]), january(7), 3)
+fn merge_two(ash: Standing, birch: Standing, max_age: MaxAge? = none) -> Availability {
+  merge(Standings.of_pairs([("ash", ash), ("birch", birch)]), january(7), 3, max_age)
 }
 
 test "fresh copies add up to the threshold" {
@@ -28,6 +28,15 @@ test "stale copies are shown but not counted, however new they are" {
       Offer { lender: "birch", copies: 50, status: :stale },
     ],
   }
+}
+
+test "an expired list's copies are left out, but its lender keeps its night and its age" {
+  birch = stale_since(4, Holdings.of_pairs([("book", 50), ("rare", 1)]))
+  expired = merge_two(:fresh(books(3)), birch, 2)
+  expect expired.items == merge_two(:fresh(books(3)), :stale(:exit_code(1), none)).items
+  expect expired.lenders["birch"]
+    == Lender { status: :stale, last_good_night: january(4), age_nights: 3 }
+  expect merge_two(:fresh(books(3)), birch, 3) == merge_two(:fresh(books(3)), birch)
 }
 
 test "a lender with no copies of an item isn't listed for it" {

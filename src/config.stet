@@ -2,6 +2,7 @@
 import json { Json }
 import time
 import ./availability { Threshold }
+import ./nights { MaxAge }
 
 type Positive = Int where it >= 1
 type TimeLimit = time.Seconds where it > 0s, "must be more than 0"
@@ -14,6 +15,7 @@ pub data Config is Json {
   timeout_seconds: TimeLimit,
   max_output_bytes: Positive,
   max_running: Positive = 8,
+  max_stale_nights: MaxAge? = none,
   lenders: Map<Text, Converter>,
 }
   where not lenders.is_empty(), "there has to be at least one lender",

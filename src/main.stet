@@ -200,7 +200,8 @@ fn conclude(
     latest_run: run,
   })
 
-  merged = availability.merge(standings, tonight, setup.easy_to_borrow_copies)
+  merged =
+    availability.merge(standings, tonight, setup.easy_to_borrow_copies, setup.max_stale_nights)
   proof rules.merge_follows_rules(night, standings, merged)
   proof rules.rules_hide_collapsed_lists(night, merged)
   outputs.publish(out, merged)

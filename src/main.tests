@@ -500,11 +500,14 @@ test "accepting a name that isn't in the config runs nothing" {
 }
 
 // Writes a config in which each lender's program has the lender's name.
-fn configure(lender_names: [Text]) {
+fn configure(lender_names: [Text], max_stale_nights: Str? = none) {
+  expiry = max_stale_nights.map(value => "\"max_stale_nights\": {value}, ") else ""
   entries = lender_names.map(name => "\"{name}\": \{\"command\": [\"{name}\"]}")
   write_file(
     "network/lenders.json",
-    `{"easy_to_borrow_copies": 2, "timeout_seconds": 5, "max_output_bytes": 10000, "lenders": {`
+    `{"easy_to_borrow_copies": 2, "timeout_seconds": 5, "max_output_bytes": 10000, `
+      + expiry
+      + `"lenders": {`
       + entries.join(", ")
       + "}}",
   )
@@ -586,6 +589,15 @@ test "a morning's repair, from start to end" {
     configure(["ash", "cedar", "elm", "oak"])
     expect run_command("network --night 2027-03-01 --retry")
       == CommandResult { stdout: "Night of 2027-03-01: 4 fresh, 0 stale.\nRan no converters.\n" }
+  })
+}
+
+test "a max_stale_nights that isn't a whole number, 0 or more, runs nothing" {
+  with_gather(() => {
+    configure(["ash"], each("-1", "1.5", "-0.5", `"7"`, "true"))
+    ended = run_command("network --night 2027-03-01")
+    expect ended.exit_code == 2 and ended.stdout.is_empty()
+    expect ended.stderr.contains("max_stale_nights") and Exec.calls.is_empty()
   })
 }
 

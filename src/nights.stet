@@ -2,6 +2,9 @@
 import time { Date }
 import zone
 
+// The greatest age that a stale list may have without expiring.
+pub type MaxAge = Int where it >= 0
+
 pub fn night_at(local: zone.LocalTime) -> Date {
   // It's the date on the wall clock twelve hours earlier.
   claim result.day_number() == (local.date.day_number() * 24 + local.time.hour - 12).floor_div(24)
@@ -20,4 +23,9 @@ pub fn age(last_good: Date, tonight: Date) -> Int? {
 
   nights = time.days_between(last_good, tonight)
   if nights < 0 { none } else { nights }
+}
+
+// Nothing expires without a `max_age`, and nor does a list whose age can't be known.
+pub fn has_expired(last_good: Date, tonight: Date, max_age: MaxAge?) -> Bool {
+  max_age is some(most) and age(last_good, tonight) is some(nights) and nights > most
 }

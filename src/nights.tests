@@ -33,3 +33,18 @@ test "an age counts every night since the last good run" {
 test "a list from the future has no age" {
   expect age(date("2027-01-08"), date("2027-01-07")) is none
 }
+
+test "a list expires once its age is more than the limit" {
+  (last_good, age) = each(("2027-03-01", 0), ("2027-02-28", 1), ("2025-02-28", 731))
+  expect not has_expired(date(last_good), date("2027-03-01"), each(age, age + 1))
+  if age > 0 {
+    expect has_expired(date(last_good), date("2027-03-01"), each(age - 1, 0))
+  }
+}
+
+test "nothing expires without a limit, or if it's from the future" {
+  (first, last) = (date("0000-01-01"), date("9999-12-31"))
+  expect not has_expired(first, last, none)
+  expect not has_expired(first, last, Int.max_value())
+  expect not has_expired(last, first, 0)
+}

@@ -102,8 +102,15 @@ spec fn Night.fresh_copies(self, name: Text, id: Text) -> Int {
   if @good_output(name) is some(output) { feed.copies_printed(output, id) } else { 0 }
 }
 
+// The last good list that the run found is from more than `max_stale_nights` nights ago.
+spec fn Night.is_too_old(self, name: Text) -> Bool {
+  @setup.max_stale_nights is some(most)
+    and @last_good.get(name) is some(list)
+    and list.night.day_number() + most < @date.day_number()
+}
+
 spec fn Night.stale_copies(self, name: Text, id: Text) -> Int {
-  if @is_fresh(name) { 0 } else { @kept_copies(name, id) }
+  if @is_fresh(name) or @is_too_old(name) { 0 } else { @kept_copies(name, id) }
 }
 
 spec fn Night.copies(self, name: Text, id: Text) -> Int {
