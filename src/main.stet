@@ -206,7 +206,8 @@ fn conclude(
   proof rules.rules_hide_collapsed_lists(night, merged)
   outputs.publish(out, merged)
 
-  io.write_stdout(report.write(standings, run.last_errors, tonight, ran_only)) catch e {
+  text = report.write(standings, run.last_errors, tonight, setup.max_stale_nights, ran_only)
+  io.write_stdout(text) catch e {
     return io.report(report_lost, "gather: the file was published, but the report was lost: {e}")
   }
 

@@ -3,7 +3,7 @@ import printf
 import time { Date }
 import ./feed { Malformed }
 import ./lenders { GoodList, Problem, Standings }
-import ./nights
+import ./nights { MaxAge }
 
 fn describe_problem(problem: Problem) -> Text {
   match problem {
@@ -21,11 +21,16 @@ fn describe_problem(problem: Problem) -> Text {
   }
 }
 
-fn describe_fallback(kept: GoodList?, tonight: Date) -> Text {
+fn describe_fallback(kept: GoodList?, tonight: Date, max_age: MaxAge?) -> Text {
   list = kept else return "It has had no good run yet, so it has no items."
   age = nights.age(list.night, tonight)
     else return "Kept its list of {list.night}, which is after tonight. Check the clock."
-  "Kept its list of {list.night}, {age.with_noun("night", "nights")} old."
+  dated = "{list.night}, {age.with_noun("night", "nights")} old"
+  if nights.has_expired(list.night, tonight, max_age) {
+    "Its list of {dated}, has expired, so it has no items."
+  } else {
+    "Kept its list of {dated}."
+  }
 }
 
 // `ran_only` has the lenders that a rerun chose, and is none for a full run.
@@ -33,6 +38,7 @@ pub fn write(
   standings: Standings,
   last_errors: Map<Text, Text>,
   tonight: Date,
+  max_age: MaxAge?,
   ran_only: List<Text>? = none,
 ) -> Text {
   fresh = standings.count((_, standing) => standing is :fresh(_))
@@ -50,7 +56,7 @@ pub fn write(
       report.add("  It said: {printf.replace_control_chars(line)}\n")
     }
 
-    report.add("  {describe_fallback(kept, tonight)}\n")
+    report.add("  {describe_fallback(kept, tonight, max_age)}\n")
     if problem is :collapsed(_, _) {
       report.add("  If the drop is real, run again with --retry --accept and this lender's name.\n")
     }

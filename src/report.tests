@@ -14,7 +14,7 @@ test "only stale lenders are named, each with its cause and its list" {
   ])
   last_errors =
     Map<Text, Text>.of_pairs([("ash", "a warning"), ("birch", ""), ("elm", "no export")])
-  expect write(standings, last_errors, january(7)).trim_end() == """
+  expect write(standings, last_errors, january(7), none).trim_end() == """
     Night of 2027-01-07: 1 fresh, 4 stale.
     birch: its converter timed out after 90s.
       Kept its list of 2027-01-06, 1 night old.
@@ -30,6 +30,6 @@ test "only stale lenders are named, each with its cause and its list" {
 
 test "a converter can't send controls to the reader's terminal" {
   standings = Standings.of_pairs([("ash", :stale(:exit_code(1), none))])
-  report = write(standings, Map.of_pairs([("ash", "a\u{1b}[2J\rb")]), january(7))
+  report = write(standings, Map.of_pairs([("ash", "a\u{1b}[2J\rb")]), january(7), none)
   expect report.contains("It said: a\u{fffd}[2J\u{fffd}b\n")
 }
