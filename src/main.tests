@@ -913,6 +913,7 @@ data Night {
   nights_passed: NightsPassed,
   threshold: Threshold,
   max_running: MaxRunning,
+  max_stale_nights: Few?,
   first: Few,
   absent: Few?,
   plans: [Plan; 4],
@@ -931,10 +932,11 @@ fn Night.lenders(self) -> List<Int> {
 
 fn Night.config(self) -> Text {
   entries = @lenders().map(i => "{json.quote(names[i])}: \{\"command\": [\"convert-{i}\"]}")
+  expiry = @max_stale_nights.map(most => "\"max_stale_nights\": {most},") else ""
   """
     \{
       "easy_to_borrow_copies": {@threshold}, "timeout_seconds": 60, "max_output_bytes": 1000,
-      "max_running": {@max_running}, "lenders": \{{entries.join(", ")}}
+      "max_running": {@max_running}, {expiry} "lenders": \{{entries.join(", ")}}
     }
     """
 }
@@ -966,6 +968,28 @@ data Modeled { is_fresh: Bool = false, copies: [Int; 4] = [0; 4], lines: Int = 0
 
 fn Modeled.status(self) -> Str {
   if @is_fresh { "fresh" } else { "stale" }
+}
+
+fn Modeled.has_expired(self, night: Night) -> Bool {
+  not @is_fresh and @age is some(age) and night.max_stale_nights is some(most) and age > most
+}
+
+// The list as the availability file shows it.
+fn Modeled.shown(self, night: Night) -> Modeled {
+  if @has_expired(night) { Modeled { age: @age } } else { self }
+}
+
+// What the report says of a stale lender's list.
+fn Modeled.list_line(self, night: Night, tonight: Date) -> Text {
+  age = @age else return "It has had no good run yet, so it has no items."
+  date = tonight.plus_days(-age) else panic("that's a date")
+  if age < 0 {
+    return "Kept its list of {date}, which is after tonight. Check the clock."
+  }
+
+  unit = if age == 1 { "night" } else { "nights" }
+  if not @has_expired(night) { return "Kept its list of {date}, {age} {unit} old." }
+  "Its list of {date}, {age} {unit} old, has expired, so it has no items."
 }
 
 // `model` has each lender's name and list, in the config's order.
@@ -1009,16 +1033,15 @@ fn expect_published(model: [(Text, Modeled)], threshold: Int) {
 data Rerun { only: [Bool; 4], retry: Bool, names_night: Bool }
 
 // `latest` is the latest run's night, and `nights_since` is how far the clock has gone past that.
-// `entries` has what that run's report said of each lender.
+// `entries` has what that run's report said of each lender, apart from the line on its list.
 data Model {
   lists: [Modeled; 4] = [Modeled {}; 4],
   entries: List<Text> = List.filled(4, not_run_entry),
-  latest: Text? = none,
+  latest: Date? = none,
   nights_since: Int = 0,
 }
 
-const not_run_entry =
-  "its converter hasn't been run yet.\n  It has had no good run yet, so it has no items."
+const not_run_entry = "its converter hasn't been run yet."
 
 // Returns the rest of a lender's line in the report, and the indented lines below it.
 fn entry_in(report: Str, name: Str) -> Text {
@@ -1079,13 +1102,14 @@ fn Model.run(edit self, night: Night, rerun: Rerun?) {
     }
   }
 
-  model = night.lenders().map(i => (names[i], @lists[i]))
+  model = night.lenders().map(i => (names[i], @lists[i].shown(night)))
   fresh = model.count(((_, lender)) => lender.is_fresh)
   ended = run_command(command)
   expect Exec.calls[starts..].map(call => call[0]) == chosen.map(i => "convert-{i}")
   expect ended.exit_code == if fresh == model.size { 0 } else { 1 }
   expect_published(model, night.threshold)
-  @latest = json.parse(published()).at("night").text()
+  tonight = Date.parse(json.parse(published()).at("night").text()) else panic("the night is a date")
+  @latest = tonight
 
   second_line = if rerun is none {
     ""
@@ -1104,7 +1128,12 @@ fn Model.run(edit self, night: Night, rerun: Rerun?) {
   for i in night.lenders() {
     entry = entry_in(ended.stdout, names[i])
     expect entry.is_empty() == @lists[i].is_fresh
-    if chosen.has(i) { @entries[i] = entry } else { expect entry == @entries[i] }
+
+    // The line on its list follows tonight's config, even if the lender wasn't chosen.
+    list_line = "\n  {@lists[i].list_line(night, tonight)}"
+    expect entry.count(list_line) == if @lists[i].is_fresh { 0 } else { 1 }
+    rest = entry.replace(list_line, "")
+    if chosen.has(i) { @entries[i] = rest } else { expect rest == @entries[i] }
   }
 
   if night.absent is some(i) { @entries[i] = not_run_entry }
