@@ -1,6 +1,6 @@
 #!/bin/sh
-# Gathers a million lines with the built program, $PROGRAM, falls back on half of them, and then
-# reruns that half.
+# Gathers a million lines with the built program, $PROGRAM, falls back on half of them, reruns
+# that half, and then lets the other half expire.
 set -eu
 
 lenders=${LENDERS:-20}
@@ -10,7 +10,7 @@ mkdir network
 awk -v n="$items" 'BEGIN { for (i = 1; i <= n; i++) printf "isbn:978%010d\t1\n", i }' > network/all.tsv
 {
   printf '{"easy_to_borrow_copies": %s, "timeout_seconds": 300,' "$lenders"
-  printf '"max_output_bytes": 1000000000, "lenders": {'
+  printf '"max_output_bytes": 1000000000, "max_stale_nights": 7, "lenders": {'
   for n in $(seq "$lenders"); do
     [ "$n" = 1 ] || printf ','
     printf '"lender-%s": {"command": ["cat", "half-%s.tsv"]}' "$n" $((n % 2))
@@ -48,3 +48,11 @@ expect_every_item "\"fresh_copies\":$((lenders / 2)),\"easy_to_borrow\":false"
 mv network/half-0.tsv network/half-1.tsv
 gather --retry
 expect_every_item "\"fresh_copies\":$lenders,\"easy_to_borrow\":true"
+
+# The export that has gone stays away for one night too many.
+code=0
+"$PROGRAM" network --night 2027-01-15 > report || code=$?
+[ "$code" = 1 ]
+[ "$(grep -cF "8 nights old, has expired" report)" = $((lenders / 2)) ]
+left=$((lenders - lenders / 2))
+[ "$(grep -cF "{\"copies\":$left,\"fresh_copies\":$left," network/out/availability.json)" = "$items" ]
