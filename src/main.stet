@@ -170,6 +170,9 @@ fn conclude(
 
   claim before outputs.publish(_, file) { night.shows_no_collapsed_list(file) }
 
+  // No borrower is offered a copy from a list that is older than max_stale_nights.
+  claim before outputs.publish(_, file) { night.shows_no_expired_list(file) }
+
   // The lists are saved first, so that none is published and then forgotten in a crash.
   claim before outputs.publish(_, _) { outputs.save_last_good returned _ }
 
@@ -204,6 +207,7 @@ fn conclude(
     availability.merge(standings, tonight, setup.easy_to_borrow_copies, setup.max_stale_nights)
   proof rules.merge_follows_rules(night, standings, merged)
   proof rules.rules_hide_collapsed_lists(night, merged)
+  proof rules.rules_hide_expired_lists(night, merged)
   outputs.publish(out, merged)
 
   text = report.write(standings, run.last_errors, tonight, setup.max_stale_nights, ran_only)

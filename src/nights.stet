@@ -27,5 +27,7 @@ pub fn age(last_good: Date, tonight: Date) -> Int? {
 
 // Nothing expires without a `max_age`, and nor does a list whose age can't be known.
 pub fn has_expired(last_good: Date, tonight: Date, max_age: MaxAge?) -> Bool {
+  claim result == (max_age is some(most) and last_good.day_number() + most < tonight.day_number())
+
   max_age is some(most) and age(last_good, tonight) is some(nights) and nights > most
 }

@@ -7,6 +7,7 @@ import ./availability { Availability, Item, Offer, Status }
 import ./config { Config }
 import ./feed
 import ./lenders { LastGood, Outcome, Run, Saved, Standing, Standings }
+import ./nights { MaxAge }
 
 // `outcomes` has only the lenders that were chosen. `last_good` and `latest_run` are as the run
 // found them.
@@ -162,6 +163,57 @@ pub spec fn Night.shows_no_collapsed_list(self, file: Availability) -> Bool {
   }
 }
 
+// An item counts only the copies that it lists, and by the file's own dates, each of those is from
+// a list that is at most `max_stale_nights` old.
+pub spec fn Night.shows_no_expired_list(self, file: Availability) -> Bool {
+  most = @setup.max_stale_nights else return true
+  every _, item in file.items {
+    item.copies == item.lenders.sum(offer => offer.copies) and every offer in item.lenders {
+      file.lenders.get(offer.lender)?.last_good_night is some(listed)
+        and file.night.day_number() - listed.day_number() <= most
+    }
+  }
+}
+
+spec fn Night.with_max_age(self, max_age: MaxAge?) -> Night {
+  Night { ..self, setup: Config { ..@setup, max_stale_nights: max_age } }
+}
+
+// Compares a night with what it would have been if no list had expired.
+pub proof fn expiry_leaves_others_alone(
+  night: Night,
+  file: Availability,
+  unexpired: Availability,
+  saved: Saved,
+  id: Text,
+  offer: Offer,
+) {
+  require night.publishes(file), night.with_max_age(none).publishes(unexpired)
+
+  spec item = availability.item_or_empty(file.items, id)
+  spec whole_item = availability.item_or_empty(unexpired.items, id)
+
+  // Every lender has the same status, night and age, and the same is saved.
+  claim file.lenders == unexpired.lenders
+  claim night.saves(saved) == night.with_max_age(none).saves(saved)
+
+  // A lender that hasn't itself expired offers the same, and no item gets harder to borrow.
+  claim if night.is_fresh(offer.lender) or not night.is_too_old(offer.lender) {
+    item.lenders.has(offer) == whole_item.lenders.has(offer)
+  }
+
+  claim item.fresh_copies == whole_item.fresh_copies
+  claim item.easy_to_borrow == whole_item.easy_to_borrow
+
+  spec other = night.with_max_age(none)
+  spec names = night.setup.lenders.keys()
+  every_id_is_shown(night, file, id)
+  every_id_is_shown(other, unexpired, id)
+  offer_is_listed(night, id, names, item.lenders, offer)
+  offer_is_listed(other, id, names, whole_item.lenders, offer)
+  prove every name in names { night.fresh_copies(name, id) == other.fresh_copies(name, id) }
+}
+
 // All that is saved or published of a lender follows from its good output and what was saved of it.
 pub proof fn accepting_excuses_only_a_drop(night: Night, accepted: Set<Text>, name: Text) {
   spec other = Night { ..night, accepted }
@@ -181,7 +233,8 @@ pub proof fn accepting_excuses_only_a_drop(night: Night, accepted: Set<Text>, na
 }
 
 // A rerun that starts from what a run saved, and doesn't choose a lender, shows that lender just as
-// the run did. That run may be a rerun too, so this holds however many there are.
+// the run did, or would have with the rerun's `max_stale_nights`. That run may be a rerun too, so
+// this holds however many there are.
 pub proof fn rerun_leaves_others_alone(
   first: Night,
   saved: Saved,
@@ -194,7 +247,7 @@ pub proof fn rerun_leaves_others_alone(
   require rerun.date == first.date, not rerun.outcomes.has(name)
   claim rerun.status(name) == first.status(name)
   claim rerun.last_good_night(name) == first.last_good_night(name)
-  claim rerun.copies(name, id) == first.copies(name, id)
+  claim rerun.copies(name, id) == first.with_max_age(rerun.setup.max_stale_nights).copies(name, id)
   claim rerun.fresh_copies(name, id) == first.fresh_copies(name, id)
 
   if first.good_output(name) is some(output) {

@@ -105,3 +105,37 @@ proof fn offers_have_copies(night: Night, id: Text, names: [Text], offers: [Offe
   require night.lists(id, names, offers)
   claim every offer in offers { night.copies(offer.lender, id) > 0 }
 }
+
+pub proof fn rules_hide_expired_lists(night: Night, file: Availability) {
+  require night.publishes(file)
+  claim night.shows_no_expired_list(file)
+
+  prove every id, item in file.items {
+    item.copies == item.lenders.sum(offer => offer.copies) and every offer in item.lenders {
+      night.setup.lenders.has(offer.lender) and night.copies(offer.lender, id) > 0
+    }
+  } by {
+    offers_have_copies(night, id, night.setup.lenders.keys(), item.lenders)
+    offers_add_up(night, id, night.setup.lenders.keys(), item.lenders)
+  }
+}
+
+proof fn offers_add_up(night: Night, id: Text, names: [Text], offers: [Offer]) {
+  require night.lists(id, names, offers)
+  claim offers.sum(offer => offer.copies) == names.sum(name => night.copies(name, id))
+}
+
+// An item that is left out follows the rules too, as one with no copies.
+proof fn every_id_is_shown(night: Night, file: Availability, id: Text) {
+  require night.publishes(file)
+  claim night.shows(id, availability.item_or_empty(file.items, id))
+}
+
+proof fn offer_is_listed(night: Night, id: Text, names: [Text], offers: [Offer], offer: Offer) {
+  require night.lists(id, names, offers)
+  claim offers.has(offer)
+    == (names.has(offer.lender)
+      and offer.copies > 0
+      and offer.copies == night.copies(offer.lender, id)
+      and offer.status == night.status(offer.lender))
+}
