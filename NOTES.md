@@ -40,9 +40,8 @@
 - A lender that one run drops, and that is then put back in the config, is a new lender, even on the same night.
 - If a fresh lender's list is removed from last-good.json by hand, or given another night, a rerun takes the lender as not yet run.
 - If a last good list is dated after tonight, the clock or `--night` was wrong. The list is kept, its age is null, and the report says to check the clock.
-- A stale list has expired if its age is more than `max_stale_nights`. One that is dated after tonight hasn't, and without the setting none has.
-- Each run and rerun judges expiry anew, for every lender. So an expired list is shown again if the setting is raised or removed, or the night is set back.
-- A `max_stale_nights` of null is the same as leaving it out.
+- Each run judges expiry anew, so an expired list is shown again if the night is set back far enough.
+- A `max_stale_nights` of null is the same as leaving it out. One that is written as 7.0 or 1e2 stops the run with code 2.
 - A number of copies is decimal, and may have leading zeros.
 - A line with 0 copies is well formed, but the lender isn't listed for that item. An item with no copies is left out.
 - A config with no lenders is refused.

@@ -1,6 +1,6 @@
 # gather
 
-Runs each lender's converter as a timed child process, and merges their lists into one availability file. A lender whose converter fails, times out, prints a malformed line or loses over half of its lines keeps its last good list, marked stale with its age. Stale copies are shown, but never make an item easy to borrow.
+Runs each lender's converter as a timed child process, and merges their lists into one availability file. A lender whose converter fails, times out, prints a malformed line or loses over half of its lines keeps its last good list, marked stale with its age. Stale copies never make an item easy to borrow, and are shown until their list expires.
 
 ## Running it
 Build it with `stet release`, which writes out/main. Then give it a folder that has a lenders.json:
@@ -43,6 +43,7 @@ birch: its converter couldn't be started: no such file or folder.
 | `timeout_seconds` | How long a converter may run. A lender may have its own |
 | `max_output_bytes` | How much each converter may print. One that prints more is stopped |
 | `max_running` | How many converters run at once. It's 8 if left out. Fewer run if the system is short of processes or file descriptors |
+| `max_stale_nights` | How many nights old a stale list may be and still be shown: a whole number, 0 or more. If it's left out, nothing expires |
 | `command` | A program and its arguments. It runs in the folder, with no shell, no input, and all of your rights |
 
 | Exit code | Meaning |
@@ -69,6 +70,20 @@ ash: its converter's line count fell from 40000 to 3000.
 It's held back every night until it recovers or staff accept it. Lines with 0 copies count, in both lists. A lender with no last good list, or an empty one, is never held back.
 
 A list that loses half of its lines or fewer is still believed, even if it does so night after night.
+
+## A list that expires
+A stale list whose age is more than `max_stale_nights` has expired. None of its copies is listed or counted, and an item that nobody else has is left out. The lender is still in the availability file as stale, with its last good night and its age. With a setting of 7:
+
+```text
+ash: its converter exited with code 3.
+  Kept its list of 2027-02-22, 7 nights old.
+birch: its converter exited with code 4.
+  Its list of 2027-02-21, 8 nights old, has expired, so it has no items.
+```
+
+A list that is dated after tonight hasn't expired. The lender is run as usual, and its next good run makes it fresh.
+
+An expired list stays in out/last-good.json. So it's shown again if the setting is raised or removed, and output with fewer than half its lines is still held back until staff accept it.
 
 ## A morning's repair
 A run with `--only` or `--retry` is a rerun, and starts only the converters that they and `--accept` choose. Any other is a full run, and starts them all. Say that last night's full run reported this:
@@ -110,7 +125,7 @@ Ran only: ash, cedar.
 ```
 
 - A chosen lender is judged against its last good list, even tonight's. If it was fresh and now fails, it's stale, with an age of 0.
-- The config is read anew. A changed threshold applies to every item, and a removed lender goes, with its list. A changed command or limit matters when that lender is next run. A new lender is stale until it's run, and `--retry` chooses it.
+- The config is read anew. A changed threshold applies to every item, and a changed `max_stale_nights` to every lender. A removed lender goes, with its list. A changed command or limit matters when that lender is next run. A new lender is stale until it's run, and `--retry` chooses it.
 - A rerun publishes the whole file even if it chooses nobody, and then says `Ran no converters.` So it also publishes a run that was killed after saving its lists.
 - A folder last written by a version without reruns needs a full run first, which uses its lists as before. That version can't read last-good.json afterwards, unless its `latest_run` is removed.
 
@@ -141,14 +156,16 @@ These hold for a whole run, whatever the config, the options, the converters' ou
 - A full run chooses every lender, and a rerun just those that `--only` or `--accept` names, and with `--retry` those that aren't fresh. Only a chosen lender's converter is started.
 - A rerun starts no converter, and writes neither file, unless the latest run was tonight.
 - A chosen lender is fresh exactly when its converter succeeded, all of its output is in the line format, and it's accepted or has at least half the lines of any last good list. Its list then has exactly those lines, and is saved with tonight's date. Otherwise it's stale, and its last good list and that list's night are saved unchanged. No other lender's outcome affects this.
-- A lender that isn't chosen keeps its saved list, and has the status, age and copies that the run before gave it. It's fresh exactly when a run tonight left it fresh, with tonight's list.
+- A lender that isn't chosen keeps its saved list, and has the status, age and copies that the run before gave it, except that expiry follows the setting as it is now. It's fresh exactly when a run tonight left it fresh, with tonight's list.
 - Each run's night, and every lender's status, go into the same save as its lists.
 - Unless staff accept it, a list with fewer than half the lines of the last good one never replaces it, and all that is published of that lender comes from the last good one.
 - Accepting a lender changes nothing for another, and never lets failed or malformed output in. No converter starts if `--accept` or `--only` gives a name that isn't in the config.
 - Tonight is the date that `--night` gives, if there is one.
 - No list is saved for a lender that has left the config.
 - A fresh lender has tonight's date and an age of 0. A stale one has the night of its last good run, and the number of nights since. The age is null if that night is after tonight, and both are null if it has had no good run.
-- An item is published exactly when some lender has a copy. It shows each such lender once, with its copies and its status. It's easy to borrow exactly when the fresh copies reach the config's threshold.
+- No copy is listed or counted from a list that is older than `max_stale_nights`. Every other stale list is shown whole.
+- Expiry changes no lender's status, night or age, nothing that is saved, and no copy of a lender whose own list hasn't expired. Nor does it change an item's fresh copies, or whether it's easy to borrow.
+- An item is published exactly when some lender has a copy in a list that hasn't expired. It shows each such lender once, with its copies and its status. It's easy to borrow exactly when the fresh copies reach the config's threshold.
 - Nothing is published until the lists are saved. Exit codes 0, 1 and 3 come only after the file is published, and 0 and 1 say correctly whether every lender is fresh. A run that stops with an error before that exits with 2.
 
 These are proved of single steps:
@@ -167,8 +184,8 @@ The program checks that no sum overflows, and that each converter starts and end
 - Starting the converters, giving each lender its own converter's output, the limits on time and number, stopping a runaway, and that one converter can't spoil another's run, even if it's slow to start or file descriptors or processes run short. The shortage of processes is simulated.
 - Finding the local time, in zones on both sides of UTC, and refusing a zone that is unknown.
 - The text of availability.json, by reading it back, with quotes and backslashes in names and ids.
-- The report, including what a rerun repeats of a lender that it didn't choose.
+- The report, including its line on an expired list, and what a rerun repeats of a lender that it didn't choose.
 - Refusing a damaged last-good.json, and reading one from before there were reruns.
-- The whole command, by comparing it with a model over generated weeks and reruns. That has four lenders that come and go, four items, lists that grow and shrink, drops that may be accepted, a changing threshold and a clock that may be set back.
+- The whole command, by comparing it with a model over generated weeks and reruns. That has four lenders that come and go, four items, lists that grow and shrink, drops that may be accepted, a changing threshold and `max_stale_nights`, and a clock that may be set back.
 - That raw output and old lists are freed before the merge, by comparing the peak memory of real runs.
 - That a kill, a power cut, a failing disk or a second run leaves whole files, loses no good list, and never pairs one run's lists with another's statuses.
