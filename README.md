@@ -151,37 +151,44 @@ Keep out/last-good.json, which holds the lists to fall back on, and the latest r
 `max_output_bytes` is the only limit on size, and it limits each converter, not the run. Every lender's output is held in memory, where a good list can take over 30 times its size. One 49 MB list of short ids, which the sample's limit allows, took 1.6 GB, and one of four-character ids took 2 GB. Ten million different items took about 15 seconds and 3.4 GB.
 
 ## What's proved
-These hold for a whole run, whatever the config, the options, the converters' outcomes and the saved file are. src/rules.stet states them, and src/feed.stet states the line format apart from its parser.
-- Every lender in the config is published once, and nobody else is.
-- A full run chooses every lender, and a rerun just those that `--only` or `--accept` names, and with `--retry` those that aren't fresh. Only a chosen lender's converter is started.
-- A rerun starts no converter, and writes neither file, unless the latest run was tonight.
-- A chosen lender is fresh exactly when its converter succeeded, all of its output is in the line format, and it's accepted or has at least half the lines of any last good list. Its list then has exactly those lines, and is saved with tonight's date. Otherwise it's stale, and its last good list and that list's night are saved unchanged. No other lender's outcome affects this.
-- A lender that isn't chosen keeps its saved list, and has the status, age and copies that the run before gave it, except that expiry follows the setting as it is now. It's fresh exactly when a run tonight left it fresh, with tonight's list.
-- Each run's night, and every lender's status, go into the same save as its lists.
-- Unless staff accept it, a list with fewer than half the lines of the last good one never replaces it, and all that is published of that lender comes from the last good one.
-- Accepting a lender changes nothing for another, and never lets failed or malformed output in. No converter starts if `--accept` or `--only` gives a name that isn't in the config.
-- Tonight is the date that `--night` gives, if there is one.
-- No list is saved for a lender that has left the config.
-- A fresh lender has tonight's date and an age of 0. A stale one has the night of its last good run, and the number of nights since. The age is null if that night is after tonight, and both are null if it has had no good run.
-- No copy is listed or counted from a list that is older than `max_stale_nights`. Every other stale list is shown whole.
-- Expiry changes no lender's status, night or age, nothing that is saved, and no copy of a lender whose own list hasn't expired. Nor does it change an item's fresh copies, or whether it's easy to borrow.
-- An item is published exactly when some lender has a copy in a list that hasn't expired. It shows each such lender once, with its copies and its status. It's easy to borrow exactly when the fresh copies reach the config's threshold.
-- Nothing is published until the lists are saved. Exit codes 0, 1 and 3 come only after the file is published, and 0 and 1 say correctly whether every lender is fresh. A run that stops with an error before that exits with 2.
+The proofs cover what a run decides. They start from the config and the options once those are read, the saved lists, tonight's date, and each converter's output or failure. They end at the values that go into availability.json. Running the converters and writing that file's text are only tested. src/rules.stet and src/main.stet state the rules, and src/feed.stet the line format.
 
-These are proved of single steps:
-- A converter succeeds exactly when it's reported to have exited with 0, with all of its output read, and it stayed within the size limit. Each piece of output is added whole, or all of the output is discarded.
+Who is run:
+- A full run chooses every lender. A rerun chooses just those that `--only` or `--accept` names, and with `--retry` those that aren't fresh. No other lender's converter is started.
+- No converter starts until the saved lists are loaded, or if `--only` or `--accept` gives a name that isn't in the config.
+- A rerun starts no converter, and writes neither file, unless the latest run was tonight. Tonight is the date that `--night` gives, if there is one.
+
+Who is fresh:
+- A chosen lender is fresh exactly when its converter succeeded, all of its output is in the line format, and the list isn't held back. Its list is then exactly those lines, and is saved with tonight's date.
+- A list is held back exactly when it has fewer than half the lines of the last good one, and staff haven't accepted it. That's so even if the last good one has expired.
+- Any other chosen lender is stale. None of its output is published, and its last good list is kept, with its date.
+- A lender that isn't chosen keeps its list, status and age. One that is new to the config is stale.
+- Accepting a lender changes nothing for another, and never lets failed or malformed output in.
+
+What is published:
+- Every lender in the config is published once. Nobody else is published, or has a list saved.
+- A fresh lender has tonight's date and an age of 0. A stale one has the date of its saved list, and the number of nights since. The age is null if that date is after tonight, and both are null if it has no list.
+- No copy is listed or counted from a list that has expired. Every other list's copies are shown, whether or not its lender was chosen.
+- Expiry removes those copies and changes nothing else: no lender's status, date or age, no saved list, and no item's fresh copies.
+- An item is published exactly when some lender has a copy in a list that hasn't expired. It shows each such lender once, with its copies and its status. It's easy to borrow exactly when its fresh copies reach the threshold.
+- Nothing is published until the lists are saved. The night and every lender's status go into that same save.
+- A run exits with 0, 1 or 3 only after the file is published, and 0 and 1 say correctly whether every lender is fresh. One that stops with an error before that exits with 2.
+
+These steps are each proved alone, and that the run uses them rightly is only tested:
+- A converter succeeds exactly when the system says that it exited with 0, all of its output was read, and that wasn't discarded for its size.
+- Output is kept whole up to a size limit, and past that all of it is discarded.
 - Malformed output is refused with the number of its first wrong line.
 - A local date and time belongs to the night that began at the latest noon.
-- What is written to last-good.json reads back as the same lists and statuses. A file that can't be read is never taken as a missing one, and the converters start only once the lists are loaded.
+- What is written to last-good.json reads back as the same lists and statuses. If the system can't read that file, for any reason but its being missing, loading it fails.
 
-The proofs start from the config and the options as they were parsed, the local time, and what the system reports of each converter. They end at the values that go into availability.json, before those become text. They don't say that a run finishes, or that a list is complete: a converter that loses up to half of its lines and still exits with 0 is believed.
+The proofs don't say that a run finishes, or that a list is complete: a converter that loses up to half of its lines and still exits with 0 is believed. They also trust the dates. A list that was saved under a wrong clock or `--night` expires too early or too late, and if nothing is published, nothing expires. If last-good.json is missing, the run starts with no lists.
 
 ## What's checked at run time
 The program checks that no sum overflows, and that each converter starts and ends once. If one of those checks failed, the run would stop without publishing.
 
 ## What's only tested
-- Reading the config and the options, passing the options on from main, and which file is read or written.
-- Starting the converters, giving each lender its own converter's output, the limits on time and number, stopping a runaway, and that one converter can't spoil another's run, even if it's slow to start or file descriptors or processes run short. The shortage of processes is simulated.
+- Reading the config and the options, the exit code for a bad command line, passing the options on from main, and which file is read or written.
+- Starting the converters, giving each lender its own converter's output, applying the config's limits on time, size and number, stopping a runaway, and that one converter can't spoil another's run, even if it's slow to start or file descriptors or processes run short. The shortage of processes is simulated.
 - Finding the local time, in zones on both sides of UTC, and refusing a zone that is unknown.
 - The text of availability.json, by reading it back, with quotes and backslashes in names and ids.
 - The report, including its line on an expired list, and what a rerun repeats of a lender that it didn't choose.
