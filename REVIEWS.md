@@ -23,3 +23,33 @@ Each of these was seen, and follows from README.md or NOTES.md. The ones that ma
 6. **Should the report mention a list that is empty or keeps shrinking?** Lists of 8, 4, 2 and 1 lines on four nights were all fresh. So was a new lender whose export was missing, with an empty list. Every run exited with 0.
 7. **May a converter leave a helper running?** One that prints a whole list and exits with 0 is stale if it started a detached process, even one that doesn't hold its output. A converter that starts an agent or keeps an ssh connection open would never be fresh. The report does say why.
 8. **Should "It said" skip color codes?** After `printf '\e[31mcatalog is locked\n\e[0m' >&2; exit 1`, the report quotes only the closing code, and staff don't see the message.
+
+## 2027-01-07, a second look
+Two bugs were found. Both lose good lists, and both need out/ to be removed or replaced during a run.
+
+### What was tried
+All of it was with the built program, in places that the review above doesn't name.
+- 2,400 random runs and reruns, against a separate model written from README.md. Who was run, the whole availability file and the exit code agreed every time.
+- Twenty-odd failures, read back by a rerun, including odd standard error and fractional time limits. Names and ids that look like options or JSON.
+- What a converter inherits: variables, signals, descriptors, its folder and a relative PATH. Pausing the gather, and replacing its program, its folder or out/ during a run.
+- Limits on memory, file size and stack. 10,000 lenders (9 s), 2,000 at once (6 s), 1,000 that share 10,000 items (7 s), output a byte at a time, and an id or a number of 40 MB.
+- Not tried: a real limit on processes, and a power cut.
+
+### Bugs
+1. **A converter that cleans up a folder named `out` costs every lender its list.**
+   - Input: ash, birch and cedar are all fresh on 2027-03-01. On 2027-03-02 ash is healthy, cedar exits with 3, and birch runs `mkdir -p out; printf 'b\t1\n' > out/list; cat out/list; rm -r out`.
+   - Right answer: ash is published as fresh, and cedar as stale with its list of 2027-03-01. NOTES.md's rule 6 says that one lender's converter never costs another its fresh list, and rule 2 that cedar keeps its own. README.md does give a converter "all of your rights", so a hostile one can't be stopped. But lenders write their own, and this one only tidies a scratch folder with a common name.
+   - What it did: it exited with 2, saying that out/last-good.json is "no such file or folder". Both files were gone, and there was no report to point at birch. With birch mended, the next run said that cedar "has had no good run yet".
+2. **If the folder or out/ is replaced during a run, a second run gets in, and the first then overwrites it with no warning.**
+   - Input: `network` is a link to a folder whose one lender, ash, takes a second. During a run, the link is pointed at another folder, whose one lender is zed, and a second run there saves zed's list.
+   - Right answer: the first run saves in the folder that it read, or stops with 2, and zed keeps its list. NOTES.md says that the folder may be a link, and that a run refuses to start while another is using it.
+   - What it did: both runs exited with 0. The first wrote both of its files into zed's folder, which then had only ash, though its config has only zed. When zed next failed, it "has had no good run yet". Swapping the folders by `mv`, or pointing a linked out/ elsewhere, overwrote zed's list too.
+   - It also happens in one folder. During a run for 2027-03-01, a converter does `rm -rf out; mkdir out`. A run for 2027-03-02 then isn't refused, and publishes. The first ends later, and puts the lists and the availability file back to 2027-03-01. Both exit with 0.
+
+### For the owner to decide
+These go on from the eight above. Each was seen, and follows from README.md or NOTES.md.
+
+9. **Should a list that was too large to publish become the last good one?** Under `ulimit -d 256000`, ash prints a million good lines for one night, in place of its usual one. That list is saved, and the run then runs out of memory. Mending ash doesn't help, since its true list is now held back and the large one is merged again. The next two nights also exited with 102, published nothing for anyone, and named no lender. `--accept ash` ended it, but nothing tells staff so.
+10. **Should a full run for an earlier night be questioned?** After a run for 2027-03-05, one with `--night 2027-03-01` replaces the newer list and dates it 2027-03-01. It exits with 0. "Check the clock" is only said of a lender that fails.
+11. **Should a list whose copies all fall to 0 be held back?** A converter that keeps its ids but loses its counts has as many lines as before. It's fresh, all of its items vanish, the good list is replaced, and the run exits with 0.
+12. **Should a converter that is being overwritten hold up the rest?** While its file is open for writing, no later lender starts until all of the running ones have ended. It's then stale with "it's busy". A run of 4 seconds took 8, so with the sample's limits the delay could be half an hour.
