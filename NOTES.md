@@ -1,8 +1,7 @@
 # Notes
 
 ## Open questions
-- Should an expired list still hold back a much shorter one? The ticket on expiry says that a lender's next good run "starts it afresh, with no step by staff", but doesn't name rule 8. So rule 8 stands: output with fewer than half the lines of the expired list isn't a good run, and needs `--accept`. Otherwise a converter that has lost its export would turn fresh, with no items and no report, just by staying broken. The price is that a lender whose collection really halved needs that one step.
-- Should an expired list be erased? The ticket says that it "is dropped", which is taken to mean from the availability file. It stays in last-good.json, by rules 2, 8 and 10, so one wrong `--night` or setting loses nothing.
+None.
 
 ## Rules that must always hold
 1. Every lender appears exactly once in the availability file, either fresh or stale.
@@ -20,6 +19,7 @@
 13. A rerun never starts a night.
 14. No copy from a list older than `max_stale_nights` is ever published.
 15. One lender's expiry changes nothing that is published of another.
+16. An expired list stays saved, and still holds back one with fewer than half of its lines.
 
 ## Other rules
 - A lender that has never had a good run is stale, with no items and no age.
