@@ -1,0 +1,40 @@
+#!/bin/sh
+# Runs the built program, $PROGRAM, with converters that remove or replace its folders.
+set -eu
+
+# Makes a folder whose lenders each run the script of their name.
+make_network() {
+  folder=$1
+  shift
+  mkdir "$folder"
+  entries=$(for name; do printf '"%s": {"command": ["sh", "%s.sh"]},' "$name" "$name"; done)
+  printf '{"easy_to_borrow_copies": 2, "timeout_seconds": 60, "max_output_bytes": 10000,
+    "lenders": {%s}}' "${entries%,}" > "$folder/lenders.json"
+  for name; do printf '%s\n' "printf '$name-book\t1\n'" > "$folder/$name.sh"; done
+}
+
+# Expects `gather FOLDER --night NIGHT ...` to exit with this code, and to print exactly this.
+expect_run() {
+  expected_code=$1 expected=$2 folder=$3
+  shift 3
+  code=0
+  printed=$("$PROGRAM" "$folder" --night "$@" 2>&1) || code=$?
+  [ "$code" = "$expected_code" ] && [ "$printed" = "$expected" ] || {
+    printf 'expected %s and:\n%s\nbut got %s and:\n%s\n' "$expected_code" "$expected" "$code" "$printed"
+    exit 1
+  }
+}
+
+# Birch uses out as a scratch folder, on a night when cedar needs its last good list.
+make_network scratch ash birch cedar
+expect_run 0 "Night of 2027-03-01: 3 fresh, 0 stale." scratch 2027-03-01
+printf '%s\n' "mkdir -p out; printf 'b\t1\n' > out/list; cat out/list; rm -r out" > scratch/birch.sh
+echo "exit 3" > scratch/cedar.sh
+cedar="cedar: its converter exited with code 3.
+  Kept its list of 2027-03-01, 1 night old."
+expect_run 1 "Night of 2027-03-02: 2 fresh, 1 stale.
+$cedar" scratch 2027-03-02
+grep -qF '"cedar-book": {"copies":1,"fresh_copies":0,' scratch/out/availability.json
+expect_run 1 "Night of 2027-03-02: 2 fresh, 1 stale.
+Ran only: birch.
+$cedar" scratch 2027-03-02 --only birch
