@@ -1,6 +1,9 @@
 // These tests run the real main on a simulated machine, with scripted converters.
 import exec { Script }
+import file_details
+import io
 import json
+import sim
 import server/scenarios {
   CommandResult, power_loss, check_concurrent, move_clock, read_file, run_command, start_command,
   write_file,
@@ -890,6 +893,70 @@ test "whatever fails or is killed, a rerun publishes one run's lists with that r
     birch = Modeled { copies: [1, 0, 0, 0], age: nights_on }
     expect_published([("ash", ash), ("cedar", Modeled {}), ("birch", birch)], 3)
     if left != old_file { expect published() == left }
+  })
+}
+
+// This is more than a run makes.
+const most_file_operations = 64
+
+// Runs the next night, and calls `meddle` just before one of its file operations, trying each in
+// turn. `meddle` is told whether the converters have started. Returns none if it returned false.
+fn run_with_meddling(meddle: concurrent fn(Bool) -> Bool) -> CommandResult? {
+  operation = each(1..=most_file_operations)
+  starts = Exec.calls.size
+  (ended, has_meddled) = sim.pause_at_file_operation(
+    operation,
+    1m,
+    () => run_command("network --night 2027-01-08"),
+    _ => meddle(Exec.calls.size > starts),
+  )
+
+  if operation == most_file_operations { expect has_meddled is none }
+  if has_meddled == true { ended } else { none }
+}
+
+// What may become of out/ during a run, short of its getting other lists.
+type Loss = removed | moved | made_anew | made_a_file | made_a_dangling_link
+
+fn Loss.happen(self) {
+  if self is :moved {
+    io.rename("network/out", "network/old")
+  } else {
+    io.remove_tree("network/out")
+  }
+
+  match self {
+    :removed | :moved => {}
+    :made_anew => io.make_folders("network/out")
+    :made_a_file => io.save("network/out", "scratch")
+    :made_a_dangling_link => file_details.make_symlink("nowhere", "network/out")
+  }
+}
+
+test "whenever out/ is lost once the converters have started, the run ends as it would have" {
+  loss = each(Loss.all)
+  with_gather(() => {
+    _ = run_command("network")
+    prints("ash", "emma\t7\ndune\t8\n")
+    prints("birch", "", code: 3)
+    ended = run_with_meddling(has_started => {
+      if has_started { loss.happen() }
+      has_started
+    }) else return
+
+    birch =
+      "birch: its converter exited with code 3.\n  Kept its list of 2027-01-07, 1 night old.\n"
+    expect ended
+      == CommandResult { exit_code: 1, stdout: "Night of 2027-01-08: 1 fresh, 1 stale.\n{birch}" }
+    lists: List<(Text, Modeled)> = [
+      ("ash", Modeled { is_fresh: true, copies: [8, 7, 0, 0], age: 0 }),
+      ("birch", Modeled { copies: [1, 0, 0, 0], age: 1 }),
+    ]
+    expect_published(lists, 3)
+
+    // Both lists were saved, too.
+    expect run_command("network --night 2027-01-08 --only birch").exit_code == 1
+    expect_published(lists, 3)
   })
 }
 
