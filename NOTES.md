@@ -20,6 +20,7 @@ None.
 14. No copy from a list older than `max_stale_nights` is ever published.
 15. One lender's expiry changes nothing that is published of another.
 16. An expired list stays saved, and still holds back one with fewer than half of its lines.
+17. A converter that removes out/ costs no lender its fresh list or its last good one.
 
 ## Other rules
 - A lender that has never had a good run is stale, with no items and no age.
@@ -53,5 +54,6 @@ None.
 - A damaged last-good.json stops the run before any converter starts, and is left as it is.
 - The folder and its out/ may be links. The run stops with code 2 if lenders.json is a link that leaves the folder, or a file in out/ is one that leaves out/.
 - A time zone that the machine doesn't have stops the run before any converter starts. With `--night`, the zone isn't needed, and isn't read.
+- If out/ is removed, moved or made anew during a run, both files go into the out/ that is there at the end, which is made if need be. A file or a dangling link that was left in its place is removed.
 - A run refuses to start while another is using the folder.
 - If the gather is killed, its converters are too. If that's between its two saves, the new lists are kept but not published until the next run, which may be a rerun.

@@ -12,6 +12,7 @@ import zone
 import ./availability
 import ./config { Config }
 import ./converters { Runs }
+import ./holds { Hold }
 import ./lenders { Saved }
 import ./nights
 import ./outputs
@@ -39,7 +40,8 @@ Options is cli.Cli {
 claim never uses files except [
   files.read,
   exec.start,
-  outputs.lock,
+  Hold.new,
+  Hold.regain_out,
   outputs.save_last_good,
   outputs.publish,
 ]
@@ -59,7 +61,7 @@ const report_lost: u8 = 3
 
 fn gather(folder: Path, request: Request, named_night: Date?) -> u8 {
   // The lock is taken before the lists are read, and they are read before any converter starts.
-  claim before outputs.load_last_good(_) { outputs.lock returned _ }
+  claim before outputs.load_last_good(_) { Hold.new returned _ }
   claim before converters.run_all(_, _, _) { outputs.load_last_good returned _ }
 
   // No converter starts if staff have given a name that isn't a lender's.
@@ -115,19 +117,18 @@ fn gather(folder: Path, request: Request, named_night: Date?) -> u8 {
   setup = settings.json_file<Config>("{folder}/lenders.json")
   request.check_names(setup)
 
-  out: Path = "{folder}/out"
-  _lock = outputs.lock(out)
+  var hold = Hold(folder)
   tonight = named_night else nights.night_at(zone.local(system.time_zone()).to_local(Clock.now()))
-  earlier = outputs.load_last_good(out)
+  earlier = outputs.load_last_good(hold.out_path())
   if request.is_rerun() { reruns.check_night(earlier.latest_run, tonight) }
 
   runs = converters.run_all(setup, request.choose(setup, earlier, tonight), folder)
-  conclude(out, setup, runs, earlier, Set.of(request.accept), tonight, request.is_rerun())
+  conclude(edit hold, setup, runs, earlier, Set.of(request.accept), tonight, request.is_rerun())
 }
 
 // Saves, publishes and reports the night, and returns the exit code.
 fn conclude(
-  out: Path,
+  edit hold: Hold,
   setup: Config,
   take runs: Runs,
   take earlier: Saved,
@@ -198,17 +199,19 @@ fn conclude(
   _ = take earlier
   _ = take runs.outcomes
 
-  outputs.save_last_good(out, Saved {
-    lenders: lenders.remember(standings, tonight),
-    latest_run: run,
-  })
+  hold.write((edit held) => {
+    outputs.save_last_good(held.out_path(), Saved {
+      lenders: lenders.remember(standings, tonight),
+      latest_run: run,
+    })
 
-  merged =
-    availability.merge(standings, tonight, setup.easy_to_borrow_copies, setup.max_stale_nights)
-  proof rules.merge_follows_rules(night, standings, merged)
-  proof rules.rules_hide_collapsed_lists(night, merged)
-  proof rules.rules_hide_expired_lists(night, merged)
-  outputs.publish(out, merged)
+    merged =
+      availability.merge(standings, tonight, setup.easy_to_borrow_copies, setup.max_stale_nights)
+    proof rules.merge_follows_rules(night, standings, merged)
+    proof rules.rules_hide_collapsed_lists(night, merged)
+    proof rules.rules_hide_expired_lists(night, merged)
+    outputs.publish(held.out_path(), merged)
+  })
 
   text = report.write(standings, run.last_errors, tonight, setup.max_stale_nights, ran_only)
   io.write_stdout(text) catch e {

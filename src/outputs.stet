@@ -6,14 +6,6 @@ import json { Json }
 import ./availability { Availability }
 import ./lenders { LastGood, Saved }
 
-// Keeps other runs out until the result is dropped.
-pub fn lock(folder: Path) -> io.Lock {
-  io.make_folders(folder)
-  io.lock("{folder}/", 0s) catch io.Error { reason: :busy, .. } {
-    fail error.other("another gather is using {folder.display()}")
-  }
-}
-
 // A damaged file stops the run, since carrying on would save over every last good list.
 pub fn load_last_good(folder: Path) -> Saved {
   // Only a missing file means that there are no lists.
