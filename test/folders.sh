@@ -38,3 +38,36 @@ grep -qF '"cedar-book": {"copies":1,"fresh_copies":0,' scratch/out/availability.
 expect_run 1 "Night of 2027-03-02: 2 fresh, 1 stale.
 Ran only: birch.
 $cedar" scratch 2027-03-02 --only birch
+
+# In a new folder, network leads to ash's folder, whose converter runs the first argument. Its out/
+# is a link. Zed's folder is beside it, and each has had a run. The second is what gets replaced.
+expect_replaced() (
+  cd "$(mktemp -d ./replaced.XXXXXX)"
+  for name in ash zed; do
+    make_network $name $name
+    mkdir $name-out
+    ln -s ../$name-out $name/out
+    expect_run 0 "Night of 2027-03-01: 1 fresh, 0 stale." $name 2027-03-01
+  done
+  ln -s ash network
+  echo "cd -P ..; $1; cat ash-out/* zed-out/* > before" >> ash/ash.sh
+  expect_run 2 "gather: \"$2\" was replaced during the run, so nothing was written there" network 2027-03-02
+  cat ash-out/* zed-out/* | cmp - before
+)
+
+expect_replaced 'ln -sfn zed network' network
+expect_replaced 'mv ash old; mv zed ash' network
+expect_replaced 'ln -sfn ../zed-out ash/out' network/out
+expect_replaced 'mv ash-out old; mv zed-out ash-out; mv old zed-out' network/out
+expect_replaced 'cp zed-out/* ash-out' network/out/last-good.json
+
+# The next night's run tries to get in, once the first's converter has made out/ anew.
+make_network remade ash
+cat >> remade/ash.sh <<'END'
+[ ! -e second ] || exit 0
+rm -rf out; mkdir out
+"$PROGRAM" . --night 2027-03-02 > second 2>&1
+echo "exit $?" >> second
+END
+expect_run 0 "Night of 2027-03-01: 1 fresh, 0 stale." remade 2027-03-01
+printf 'gather: another gather is using "./out"\nexit 2\n' | diff - remade/second
