@@ -21,6 +21,7 @@ None.
 15. One lender's expiry changes nothing that is published of another.
 16. An expired list stays saved, and still holds back one with fewer than half of its lines.
 17. A converter that removes out/ costs no lender its fresh list or its last good one.
+18. A run never overwrites another run's lists that it didn't read.
 
 ## Other rules
 - A lender that has never had a good run is stale, with no items and no age.
@@ -55,5 +56,7 @@ None.
 - The folder and its out/ may be links. The run stops with code 2 if lenders.json is a link that leaves the folder, or a file in out/ is one that leaves out/.
 - A time zone that the machine doesn't have stops the run before any converter starts. With `--night`, the zone isn't needed, and isn't read.
 - If out/ is removed, moved or made anew during a run, both files go into the out/ that is there at the end, which is made if need be. A file or a dangling link that was left in its place is removed.
-- A run refuses to start while another is using the folder.
+- A run stops with code 2 and says "replaced" if the folder is no longer the one whose config it read, or has gone. So it does if out/ is now another folder that has a last-good.json, even a copy of its own, or that another run is using, or if its own last-good.json now has other lists. One that was only touched, spoiled or removed is written as usual.
+- A replaced folder is only noticed once the converters have ended, so those that start after the swap run in the new one.
+- A run refuses to start while another is using the folder or its out/. For that it makes an empty .gather-lock/ in the folder, and leaves it there. If it may not write in the folder, it locks only out/.
 - If the gather is killed, its converters are too. If that's between its two saves, the new lists are kept but not published until the next run, which may be a rerun.

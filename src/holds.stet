@@ -1,16 +1,19 @@
-// Keeps other runs out of a folder's out/, and keeps out/ there to be written.
+// Keeps a run to the folder and the saved lists that it began with, and keeps other runs out.
 //
-// Converters and staff can remove or replace it at any time, so what was at a path when the run
-// began may not be there now.
+// Converters and staff can remove or replace any of them at any time, so what was at a path when
+// the run began may not be there now.
 import error
 import io
 
-// The lock lasts until this is dropped.
-pub type Hold { path: Path, out: Locked }
+// The locks last until this is dropped. They also stop a new folder from getting the inode of one
+// that was removed. `lists` is last-good.json as this run last saw it.
+pub type Hold { path: Path, folder: io.Stat?, folder_lock: io.Lock?, out: Locked, lists: io.Stat? }
 
 type Locked { lock: io.Lock, folder: io.Stat? }
 
 fn out_in(folder: Path) -> Path { "{folder}/out" }
+
+fn lists_in(folder: Path) -> Path { "{folder}/out/last-good.json" }
 
 // Makes the folder if it's missing. Fails with :busy if another run has it.
 fn lock(path: Path) -> Locked {
@@ -18,33 +21,80 @@ fn lock(path: Path) -> Locked {
   Locked { lock: opened.lock(0s), folder: opened.stat() }
 }
 
+// A lock on out/ is lost along with it, so there is one beside it too. Locking the folder itself
+// would need limits under which out/ couldn't be a link.
+fn lock_beside_out(folder: Path) -> io.Lock? {
+  locked = lock("{folder}/.gather-lock") catch e {
+    // Then no converter can remove out/ from the folder either.
+    if e.reason is :denied | :read_only { return none }
+    fail e
+  }
+
+  take locked.lock
+}
+
 fn leads_to(path: Path, folder: io.Stat?) -> Bool {
   io.stat(path) is some(found) and folder is some(expected) and found.is_same_file(expected)
 }
 
-pub fn Hold.new(path: Path) -> Hold {
-  out = lock(out_in(path)) catch io.Error { reason: :busy, .. } {
+pub fn replaced(path: Path) -> error.Error {
+  error.other("{path.display()} was replaced during the run, so nothing was written there")
+}
+
+// `folder` is what was at `path` before its config was read.
+pub fn Hold.new(path: Path, folder: io.Stat?) -> Hold {
+  {
+    folder_lock = lock_beside_out(path)
+    out = lock(out_in(path))
+    Hold { path, folder, folder_lock, out, lists: io.stat(lists_in(path)) }
+  } catch io.Error { reason: :busy, .. } {
     fail error.other("another gather is using {out_in(path).display()}")
   }
-
-  Hold { path, out }
 }
 
 pub fn Hold.out_path(self) -> Path { out_in(@path) }
 
+pub fn Hold.lists_path(self) -> Path { lists_in(@path) }
+
 fn Hold.has_out(self) -> Bool { leads_to(@out_path(), @out.folder) }
 
-// Takes whatever is now at out/, and makes a folder there if that isn't one.
+fn Hold.check_folder(self) {
+  if not leads_to(@path, @folder) { fail replaced(@path) }
+}
+
+// A save stays in the folder in which it began. So one that passes this check while it's under way
+// can't end up in another.
+pub fn Hold.check_folders(self) {
+  @check_folder()
+  if not @has_out() { fail replaced(@out_path()) }
+}
+
+// Fails if there is a last-good.json, and it isn't the one that this run last saw.
+pub fn Hold.check_lists(self) {
+  if io.stat(@lists_path()) is some(found) and found != @lists { fail replaced(@lists_path()) }
+}
+
+// Returns true if last-good.json has changed since this run last saw it.
+pub fn Hold.see_lists(edit self) -> Bool {
+  seen = replace(edit @lists, io.stat(@lists_path()))
+  @lists != seen
+}
+
+// Takes whatever is now at out/, unless it's another run's. Makes a folder there if it isn't one.
 fn Hold.regain_out(edit self) {
   path = @out_path()
   if io.stat(path)?.kind is not some(:folder) { io.remove(path) }
-  @out = lock(path)
+  out = lock(path) catch io.Error { reason: :busy, .. } { fail replaced(path) }
+  if io.stat(@lists_path()) is not none { fail replaced(path) }
+  @out = out
 }
 
 // Calls `write` with out/ in place. If out/ goes meanwhile, it's regained and written again.
 pub fn Hold.write<E>(edit self, write: fn(edit Hold) fails E) {
   loop {
-    if not @has_out() { @regain_out() }
+    has_out = @has_out()
+    @check_folder()
+    if not has_out { @regain_out() }
     write(edit self) catch e {
       if @has_out() { fail e }
       continue

@@ -114,15 +114,17 @@ fn gather(folder: Path, request: Request, named_night: Date?) -> u8 {
 
   claim if succeeds { last conclude returned result }
 
+  found = io.stat(folder)
   setup = settings.json_file<Config>("{folder}/lenders.json")
   request.check_names(setup)
 
-  var hold = Hold(folder)
+  var hold = Hold(folder, found)
   tonight = named_night else nights.night_at(zone.local(system.time_zone()).to_local(Clock.now()))
   earlier = outputs.load_last_good(hold.out_path())
   if request.is_rerun() { reruns.check_night(earlier.latest_run, tonight) }
 
   runs = converters.run_all(setup, request.choose(setup, earlier, tonight), folder)
+  hold.write((edit held) => outputs.recheck_last_good(edit held, earlier))
   conclude(edit hold, setup, runs, earlier, Set.of(request.accept), tonight, request.is_rerun())
 }
 
@@ -200,7 +202,7 @@ fn conclude(
   _ = take runs.outcomes
 
   hold.write((edit held) => {
-    outputs.save_last_good(held.out_path(), Saved {
+    outputs.save_last_good(held, Saved {
       lenders: lenders.remember(standings, tonight),
       latest_run: run,
     })
@@ -210,7 +212,7 @@ fn conclude(
     proof rules.merge_follows_rules(night, standings, merged)
     proof rules.rules_hide_collapsed_lists(night, merged)
     proof rules.rules_hide_expired_lists(night, merged)
-    outputs.publish(held.out_path(), merged)
+    outputs.publish(held, merged)
   })
 
   text = report.write(standings, run.last_errors, tonight, setup.max_stale_nights, ran_only)

@@ -968,8 +968,40 @@ test "whatever has become of out/, a second gather gives way to one that is runn
     first = start_command("network")
     expect first.wait_for_exit(1s) is none
     loss.happen()
-    expect_refusal("network --night 2027-01-08", `another gather is using "network/out"`)
+    expect_refusal("network --night 2027-01-08", "another gather is using network/out")
     expect first.wait_for_exit(1m) == 0 and published().contains(`"night": "2027-01-07"`)
+  })
+}
+
+test "a converter that only touches, spoils or removes the saved lists costs nobody theirs" {
+  with_gather(() => {
+    _ = run_command("network")
+    path: Path = "network/out/last-good.json"
+    Exec.register("birch", Script { steps: [:sleep(30s)], code: 3 })
+    process = start_command("network")
+    expect process.wait_for_exit(1s) is none
+    if each(io.read_text(path), "junk", none) is some(text) {
+      io.save(path, text)
+    } else {
+      io.remove(path)
+    }
+
+    expect process.wait_for_exit(1m) == 1
+    expect run_command("network --only ash").stdout
+      .ends_with("Kept its list of 2027-01-07, 0 nights old.\n")
+  })
+}
+
+test "a run needs to write only in out/, and still keeps a second run out" {
+  with_gather(() => {
+    io.make_folders("network/out")
+    file_details.chmod("network", 0o555)
+    Exec.register("birch", Script { steps: [:sleep(30s)] })
+    first = start_command("network")
+    expect first.wait_for_exit(1s) is none
+    expect_refusal("network", "another gather is using network/out")
+    expect first.wait_for_exit(1m) == 0 and first.stderr().is_empty()
+    expect io.list_names("network") == ["lenders.json", "out"]
   })
 }
 
@@ -1023,8 +1055,9 @@ test "whenever the folder or out/ is replaced, a run overwrites no list that it 
     } else {
       // It came so early that the run began from the other's lists, and from its config if it
       // could.
-      expect published().contains(`"kim": {"copies":9,`)
-      expect published().contains("ulysses") == (swap.path == "network")
+      file = io.read_text("network/out/availability.json")
+      expect file.contains(`"kim": {"copies":9,`)
+      expect file.contains("ulysses") == (swap.path == "network")
     }
   })
 }

@@ -1,9 +1,11 @@
 // The two files in the output folder: availability.json for the network, and last-good.json for the
 // next run.
 import error
+import file_changes
 import io
 import json { Json }
 import ./availability { Availability }
+import ./holds { Hold }
 import ./lenders { LastGood, Saved }
 
 // A damaged file stops the run, since carrying on would save over every last good list.
@@ -30,19 +32,42 @@ pub fn load_last_good(folder: Path) -> Saved {
   }
 }
 
-pub fn save_last_good(folder: Path, take saved: Saved) {
-  claim if succeeds { io.save returned _ }
-  claim before io.save(_, contents, durable) { durable and json.spells(contents, saved) }
+// Fails if last-good.json now has other lists than `earlier`, which the run loaded from it. It
+// doesn't matter if a converter has only touched, spoiled or removed the file.
+pub fn recheck_last_good(edit hold: Hold, earlier: Saved) {
+  if not hold.see_lists() { return }
 
-  io.save("{folder}/last-good.json", json.encode(saved))
+  contents = io.read(hold.lists_path()) catch io.Error { reason: :missing, .. } { return }
+  found = json.decode_saved<Saved>(contents) catch _ { return }
+  if found != earlier { fail holds.replaced(hold.lists_path()) }
+}
+
+pub fn save_last_good(hold: Hold, take saved: Saved) {
+  claim if succeeds { file_changes.save_by_writer returned _ }
+  claim before file_changes.save_by_writer(_, durable) { durable }
+
+  file_changes.save_by_writer(hold.lists_path(), file => {
+    claim before file_changes.Writer.add(_, contents) { json.spells(contents, saved) }
+    claim if succeeds { file_changes.Writer.add.calls.size == 1 }
+    claim if succeeds {
+      Hold.check_folders returned _ and Hold.check_lists returned _
+    }
+
+    file.add(json.encode(saved))
+    hold.check_folders()
+    hold.check_lists()
+  })
 }
 
 // Each lender and each item has a line to itself, so that grep and diff work on the file.
-pub fn publish(folder: Path, merged: Availability) {
-  claim never uses files except [io.save_with]
+pub fn publish(hold: Hold, merged: Availability) {
+  claim never uses files except [files.read, io.save_with]
   claim if succeeds { io.save_with returned _ }
 
-  io.save_with("{folder}/availability.json", add => {
+  io.save_with("{hold.out_path()}/availability.json", add => {
+    claim if succeeds { Hold.check_folders returned _ }
+
+    hold.check_folders()
     add("\{\n\"night\": \"{merged.night}\",\n")
     add("\"easy_to_borrow_copies\": {merged.easy_to_borrow_copies},\n\"lenders\": ")
     add_sorted_object(merged.lenders, add)

@@ -14,9 +14,10 @@ data Published is Json {
   items: Map<Text, Item>,
 }
 
+fn hold_here() -> Hold { Hold(".", io.stat(".")) }
+
 fn expect_to_read_back(merged: Availability) {
-  io.make_folders("out")
-  publish("out", merged)
+  publish(hold_here(), merged)
   text = io.read_text("out/availability.json")
   expect json.decode_strict<Published>(text) == Published {
     night: merged.night,
@@ -58,13 +59,12 @@ test "quotes and backslashes in names and ids read back from both files" {
 
   holdings = Holdings.of_pairs([(name, 1)])
   lists = LastGood.of_pairs([(name, GoodList { night: tonight(), holdings })])
-  save_last_good("out", Saved { lenders: lists })
+  save_last_good(hold_here(), Saved { lenders: lists })
   expect load_last_good("out") == Saved { lenders: lists }
 }
 
 test "any run reads back as it was saved" (saved: Saved) {
-  io.make_folders("out")
-  save_last_good("out", saved)
+  save_last_good(hold_here(), saved)
   expect load_last_good("out") == saved
 }
 

@@ -70,4 +70,4 @@ rm -rf out; mkdir out
 echo "exit $?" >> second
 END
 expect_run 0 "Night of 2027-03-01: 1 fresh, 0 stale." remade 2027-03-01
-printf 'gather: another gather is using "./out"\nexit 2\n' | diff - remade/second
+printf 'gather: another gather is using ./out\nexit 2\n' | diff - remade/second
