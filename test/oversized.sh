@@ -1,0 +1,44 @@
+#!/bin/sh
+# Checks that a list which is too large for the built program, $PROGRAM, costs only its own night.
+set -eu
+
+mkdir network
+cat > network/lenders.json <<'END'
+{
+  "easy_to_borrow_copies": 1, "timeout_seconds": 300, "max_output_bytes": 100000000,
+  "lenders": {"ash": {"command": ["cat", "ash.tsv"]}, "birch": {"command": ["sh", "birch.sh"]}}
+}
+END
+printf '%s\n' "printf 'b\t1\n'" > network/birch.sh
+
+ash_has_lines() {
+  awk -v n="$1" 'BEGIN { for (i = 1; i <= n; i++) printf "%07d\t1\n", i }' > network/ash.tsv
+}
+
+# Runs a night in this many KB of data, and sets `code`.
+gather_in() {
+  code=0
+  (ulimit -d "$1"; exec "$PROGRAM" network --night "$2") > report 2>&1 || code=$?
+}
+
+expect_code() {
+  [ "$code" = "$1" ] || { echo "expected exit code $1, but got $code: $(cat report)"; exit 1; }
+}
+
+ash_has_lines 1
+gather_in 256000 2027-03-01
+if [ "$code" = 102 ]; then
+  echo "the program needs over 256 MB of data on this machine just to start" > "$SKIP_FILE"
+  exit 0
+fi
+expect_code 0
+cp -R network/out first-night
+
+ash_has_lines 1000000
+gather_in 256000 2027-03-02
+expect_code 102
+cmp network/out/last-good.json first-night/last-good.json
+
+ash_has_lines 1
+gather_in 256000 2027-03-03
+expect_code 0
