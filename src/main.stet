@@ -176,6 +176,9 @@ fn conclude(
   // No borrower is offered a copy from a list that is older than max_stale_nights.
   claim before outputs.publish(_, file) { night.shows_no_expired_list(file) }
 
+  // No list is saved until it's known to fit in the merge.
+  claim before outputs.save_last_good(_, _) { availability.merge returned _ }
+
   // The lists are saved first, so that none is published and then forgotten in a crash.
   claim before outputs.publish(_, _) { outputs.save_last_good returned _ }
 

@@ -42,3 +42,41 @@ cmp network/out/last-good.json first-night/last-good.json
 ash_has_lines 1
 gather_in 256000 2027-03-03
 expect_code 0
+
+# The rest of this script lets memory run out at each stage of a night in turn. It begins with
+# enough to collect the converters' output, and raises the limit until the night is published.
+enough_to_start=4000
+while gather_in $enough_to_start 2027-03-03; [ "$code" != 0 ]; do
+  enough_to_start=$((enough_to_start + 4000))
+done
+
+expect_lists_kept_until_published() {
+  limit=$((enough_to_start + 20000))
+  failures=0
+  while
+    rm -rf network/out
+    cp -R first-night network/out
+    gather_in $limit 2027-03-02
+    ! grep -qsF '"night": "2027-03-02"' network/out/availability.json
+  do
+    expect_code 102
+    cmp network/out/last-good.json first-night/last-good.json || {
+      echo "with $1 in $limit KB, the lists weren't left as they were"
+      exit 1
+    }
+    failures=$((failures + 1))
+    limit=$((limit + 2000))
+  done
+  [ $failures -gt 0 ] || { echo "with $1, memory never ran out"; exit 1; }
+}
+
+ash_has_lines 200000
+expect_lists_kept_until_published "many items"
+
+# Each quote in an id takes twice the room in both files.
+{ head -c 5000000 /dev/zero | tr '\0' '"'; printf '\t1\n'; } > network/ash.tsv
+expect_lists_kept_until_published "one long id"
+
+ash_has_lines 200000
+echo "rm -r out" >> network/birch.sh
+expect_lists_kept_until_published "a converter that removes out/"
