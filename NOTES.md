@@ -22,6 +22,7 @@ None.
 16. An expired list stays saved, and still holds back one with fewer than half of its lines.
 17. A converter that removes out/ costs no lender its fresh list or its last good one.
 18. A run never overwrites another run's lists that it didn't read.
+19. A run that runs out of memory without publishing leaves the saved lists and statuses as they were.
 
 ## Other rules
 - A lender that has never had a good run is stale, with no items and no age.
@@ -29,7 +30,7 @@ None.
 - A list may not name an item twice. The second line counts as malformed.
 - The threshold counts copies, added up over the fresh lenders.
 - One night becomes the next at noon, local time, unless `--night` names the night.
-- The config has to set `max_output_bytes`, which is the only limit on size. It limits each converter, and not the run. If memory runs out, nothing is published and the last good lists are kept.
+- The config has to set `max_output_bytes`, which is the only limit on size. It limits each converter, and not the run.
 - A night's raw output and old lists are freed before the merge.
 - A lender that is removed from the config, or renamed, loses its last good list at the next run, with no warning.
 - Output that is both short and malformed is reported as malformed.
@@ -59,4 +60,5 @@ None.
 - A run stops with code 2 and says "replaced" if the folder is no longer the one whose config it read, or has gone. So it does if out/ is now another folder that has a last-good.json, even a copy of its own, or that another run is using, or if its own last-good.json now has other lists. One that was only touched, spoiled or removed is written as usual.
 - A replaced folder is only noticed once the converters have ended, so those that start after the swap run in the new one.
 - A run refuses to start while another is using the folder or its out/. For that it makes an empty .gather-lock/ in the folder, and leaves it there. If it may not write in the folder, it locks only out/.
-- If the gather is killed, its converters are too. If that's between its two saves, the new lists are kept but not published until the next run, which may be a rerun.
+- If the gather is killed, its converters are too. If that's just after it has saved the new lists, or if availability.json can't be written, they are kept but not published until the next run, which may be a rerun.
+- A run that is killed or runs out of memory may leave a hidden draft in out/, which the next run removes.

@@ -62,15 +62,11 @@ fn Hold.check_folder(self) {
   if not leads_to(@path, @folder) { fail replaced(@path) }
 }
 
-// A save stays in the folder in which it began. So one that passes this check while it's under way
-// can't end up in another.
-pub fn Hold.check_folders(self) {
+// Fails if anything has been replaced. A save stays in the folder in which it began, so one that
+// passes this check while it's under way can't end up in another.
+pub fn Hold.check(self) {
   @check_folder()
   if not @has_out() { fail replaced(@out_path()) }
-}
-
-// Fails if there is a last-good.json, and it isn't the one that this run last saw.
-pub fn Hold.check_lists(self) {
   if io.stat(@lists_path()) is some(found) and found != @lists { fail replaced(@lists_path()) }
 }
 

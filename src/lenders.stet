@@ -181,18 +181,19 @@ pub fn settle(
   standings
 }
 
-// Returns the lists that the next run may fall back on.
-pub fn remember(standings: Standings, tonight: Date) -> LastGood {
-  // A lender that has left is forgotten.
-  claim every name, _ in result { standings.has(name) }
-
-  // Only a good run changes a lender's list or its night.
-  claim every name, standing in standings {
+// A lender that has left is forgotten, and only a good run changes a lender's list or its night.
+pub spec fn is_remembered(lists: LastGood, standings: Standings, tonight: Date) -> Bool {
+  (every name, _ in lists { standings.has(name) }) and every name, standing in standings {
     match standing {
-      :fresh(holdings) => identical(result.get(name), GoodList { night: tonight, holdings })
-      :stale(_, kept) => identical(result.get(name), kept)
+      :fresh(holdings) => identical(lists.get(name), GoodList { night: tonight, holdings })
+      :stale(_, kept) => identical(lists.get(name), kept)
     }
   }
+}
+
+// Returns the lists that the next run may fall back on.
+pub fn remember(standings: Standings, tonight: Date) -> LastGood {
+  claim is_remembered(result, standings, tonight)
 
   var last_good = LastGood()
   for name, standing in standings {

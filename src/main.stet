@@ -9,11 +9,11 @@ import settings
 import system
 import time { Date }
 import zone
-import ./availability
+import ./availability { Availability }
 import ./config { Config }
 import ./converters { Runs }
 import ./holds { Hold }
-import ./lenders { Saved }
+import ./lenders { Run, Saved, Standings }
 import ./nights
 import ./outputs
 import ./report
@@ -36,7 +36,7 @@ Options is cli.Cli {
   night as "--night YYYY-MM-DD"
 }
 
-// Only `conclude` writes the two files, so no other code can get around its rules.
+// Only `conclude` writes anything new to the two files, so no other code can get around its rules.
 claim never uses files except [
   files.read,
   exec.start,
@@ -46,8 +46,10 @@ claim never uses files except [
   outputs.publish,
 ]
 
-claim never uses outputs.save_last_good except [conclude]
-claim never uses outputs.publish except [conclude]
+claim never uses outputs.save_last_good except [conclude, outputs.restore_last_good]
+claim never uses outputs.restore_last_good except [gather]
+claim never uses outputs.publish except [write_files]
+claim never uses write_files except [conclude]
 claim never uses conclude except [gather]
 
 // Nothing starts a program but the run of the chosen converters.
@@ -97,6 +99,13 @@ fn gather(folder: Path, request: Request, named_night: Date?) -> u8 {
     }
   }
 
+  // Nothing is put back but what was loaded, and only by a run that got as far as its converters.
+  claim before outputs.restore_last_good(_, lists) {
+    converters.run_all returned _
+      and last outputs.load_last_good returned loaded
+      and identical(loaded, lists)
+  }
+
   // The night is concluded from just what was asked for, read and run.
   claim before conclude(_, setup, runs, earlier, accepted, tonight, _) {
     (last settings.json_file<Config> returned read_setup and identical(read_setup, setup))
@@ -124,7 +133,9 @@ fn gather(folder: Path, request: Request, named_night: Date?) -> u8 {
   if request.is_rerun() { reruns.check_night(earlier.latest_run, tonight) }
 
   runs = converters.run_all(setup, request.choose(setup, earlier, tonight), folder)
-  hold.write((edit held) => outputs.recheck_last_good(edit held, earlier))
+
+  // If a converter has removed the lists, they mustn't stay only in memory, which may now run out.
+  hold.write((edit held) => outputs.restore_last_good(edit held, earlier))
   conclude(edit hold, setup, runs, earlier, Set.of(request.accept), tonight, request.is_rerun())
 }
 
@@ -153,7 +164,7 @@ fn conclude(
   }
 
   claim before outputs.save_last_good(_, saved) { night.saves(saved) }
-  claim before outputs.publish(_, file) { night.publishes(file) }
+  claim before outputs.add_availability(file, _) { night.publishes(file) }
 
   // Whatever its converter does, a lender that has a list is never left without one.
   claim before outputs.save_last_good(_, saved) {
@@ -171,16 +182,15 @@ fn conclude(
     }
   }
 
-  claim before outputs.publish(_, file) { night.shows_no_collapsed_list(file) }
+  claim before outputs.add_availability(file, _) { night.shows_no_collapsed_list(file) }
 
   // No borrower is offered a copy from a list that is older than max_stale_nights.
-  claim before outputs.publish(_, file) { night.shows_no_expired_list(file) }
+  claim before outputs.add_availability(file, _) { night.shows_no_expired_list(file) }
 
-  // No list is saved until it's known to fit in the merge.
-  claim before outputs.save_last_good(_, _) { availability.merge returned _ }
-
-  // The lists are saved first, so that none is published and then forgotten in a crash.
-  claim before outputs.publish(_, _) { outputs.save_last_good returned _ }
+  // No list is saved until the merge and the file's text are known to fit in memory.
+  claim before outputs.save_last_good(_, _) {
+    availability.merge returned _ and outputs.add_availability returned _
+  }
 
   // The exit codes are README.md's.
   claim if succeeds { outputs.publish returned _ }
@@ -204,19 +214,21 @@ fn conclude(
   _ = take earlier
   _ = take runs.outcomes
 
-  hold.write((edit held) => {
-    outputs.save_last_good(held, Saved {
-      lenders: lenders.remember(standings, tonight),
-      latest_run: run,
-    })
+  prove every file: Availability {
+    if availability.is_merge_of(
+      file, standings, tonight, setup.easy_to_borrow_copies, setup.max_stale_nights,
+    ) {
+      night.publishes(file)
+        and night.shows_no_collapsed_list(file)
+        and night.shows_no_expired_list(file)
+    }
+  } by {
+    rules.merge_follows_rules(night, standings, file)
+    rules.rules_hide_collapsed_lists(night, file)
+    rules.rules_hide_expired_lists(night, file)
+  }
 
-    merged =
-      availability.merge(standings, tonight, setup.easy_to_borrow_copies, setup.max_stale_nights)
-    proof rules.merge_follows_rules(night, standings, merged)
-    proof rules.rules_hide_collapsed_lists(night, merged)
-    proof rules.rules_hide_expired_lists(night, merged)
-    outputs.publish(held, merged)
-  })
+  hold.write((edit held) => write_files(held, standings, run, setup))
 
   text = report.write(standings, run.last_errors, tonight, setup.max_stale_nights, ran_only)
   io.write_stdout(text) catch e {
@@ -224,6 +236,50 @@ fn conclude(
   }
 
   if standings.all((_, standing) => standing is :fresh(_)) { all_fresh } else { some_stale }
+}
+
+fn write_files(hold: Hold, standings: Standings, run: Run, setup: Config) {
+  claim before outputs.save_last_good(_, saved) {
+    lenders.is_remembered(saved.lenders, standings, run.night) and identical(saved.latest_run, run)
+  }
+
+  claim before outputs.save_last_good(_, _) {
+    availability.merge returned _ and outputs.add_availability returned _
+  }
+
+  outputs.publish(hold, add => {
+    // The lists are saved before the draft is published, so none is shown and then lost in a crash.
+    claim if succeeds {
+      outputs.add_availability.calls.size == 1 and outputs.save_last_good returned _
+    }
+
+    hold.check()
+    draft_and_save(hold, standings, run, setup, add)
+  }) catch io.Error(e) {
+    // If it's only the draft that can't be written, a rerun can still publish tonight's lists.
+    draft_and_save(hold, standings, run, setup, _ => {}) catch _ {}
+    fail e
+  }
+}
+
+// The lists come last, since one that was saved and couldn't be merged would stop every later
+// night.
+fn draft_and_save(
+  hold: Hold,
+  standings: Standings,
+  run: Run,
+  setup: Config,
+  add: fn([u8]) fails io.Error,
+) {
+  merged =
+    availability.merge(standings, run.night, setup.easy_to_borrow_copies, setup.max_stale_nights)
+  outputs.add_availability(merged, add)
+  _ = take merged
+
+  outputs.save_last_good(hold, Saved {
+    lenders: lenders.remember(standings, run.night),
+    latest_run: run,
+  })
 }
 
 fn main() -> u8 {

@@ -770,6 +770,17 @@ test "a report that nobody reads doesn't hold back the file" {
   })
 }
 
+test "lists that can't be published for a bad file are still saved, for a rerun to publish" {
+  with_gather(() => {
+    io.make_folders("network/out/availability.json")
+    ended = run_command("network")
+    expect ended.exit_code == 2 and ended.stderr.contains("availability.json")
+    io.remove("network/out/availability.json")
+    expect run_command("network --retry")
+      == CommandResult { stdout: "Night of 2027-01-07: 2 fresh, 0 stale.\nRan no converters.\n" }
+  })
+}
+
 test "a limit on processes doesn't make a healthy lender stale" {
   with_gather(() => {
     Exec.register("ash", Script { steps: [:sleep(1s)] })

@@ -32,49 +32,53 @@ pub fn load_last_good(folder: Path) -> Saved {
   }
 }
 
-// Fails if last-good.json now has other lists than `earlier`, which the run loaded from it. It
-// doesn't matter if a converter has only touched, spoiled or removed the file.
-pub fn recheck_last_good(edit hold: Hold, earlier: Saved) {
-  if not hold.see_lists() { return }
+// Puts back `earlier`, which the run loaded, if a converter has removed or spoiled last-good.json.
+// Fails if the file now has other lists.
+pub fn restore_last_good(edit hold: Hold, earlier: Saved) {
+  claim before save_last_good(_, saved) { identical(saved, earlier) }
 
-  contents = io.read(hold.lists_path()) catch io.Error { reason: :missing, .. } { return }
-  found = json.decode_saved<Saved>(contents) catch _ { return }
-  if found != earlier { fail holds.replaced(hold.lists_path()) }
+  if not hold.see_lists() { return }
+  if has_other_lists(hold.lists_path(), earlier) { fail holds.replaced(hold.lists_path()) }
+  save_last_good(hold, earlier)
+  _ = hold.see_lists()
 }
 
-pub fn save_last_good(hold: Hold, take saved: Saved) {
+fn has_other_lists(path: Path, earlier: Saved) -> Bool {
+  contents = io.read(path) catch io.Error { reason: :missing, .. } { return false }
+  found = json.decode_saved<Saved>(contents) catch _ { return false }
+  found != earlier
+}
+
+pub fn save_last_good(hold: Hold, saved: Saved) {
   claim if succeeds { file_changes.save_by_writer returned _ }
   claim before file_changes.save_by_writer(_, durable) { durable }
 
   file_changes.save_by_writer(hold.lists_path(), file => {
     claim before file_changes.Writer.add(_, contents) { json.spells(contents, saved) }
     claim if succeeds { file_changes.Writer.add.calls.size == 1 }
-    claim if succeeds {
-      Hold.check_folders returned _ and Hold.check_lists returned _
-    }
+    claim if succeeds { Hold.check returned _ }
 
     file.add(json.encode(saved))
-    hold.check_folders()
-    hold.check_lists()
+    hold.check()
   })
 }
 
-// Each lender and each item has a line to itself, so that grep and diff work on the file.
-pub fn publish(hold: Hold, merged: Availability) {
-  claim never uses files except [files.read, io.save_with]
+// `fill` adds to a hidden draft, which becomes availability.json only if `fill` succeeds.
+pub fn publish<E>(hold: Hold, fill: fn(fn([u8]) fails io.Error) fails E | io.Error) {
+  claim never uses files except [io.save_with, fill]
   claim if succeeds { io.save_with returned _ }
 
-  io.save_with("{hold.out_path()}/availability.json", add => {
-    claim if succeeds { Hold.check_folders returned _ }
+  io.save_with("{hold.out_path()}/availability.json", fill)
+}
 
-    hold.check_folders()
-    add("\{\n\"night\": \"{merged.night}\",\n")
-    add("\"easy_to_borrow_copies\": {merged.easy_to_borrow_copies},\n\"lenders\": ")
-    add_sorted_object(merged.lenders, add)
-    add(",\n\"items\": ")
-    add_sorted_object(merged.items, add)
-    add("\n}\n")
-  })
+// Each lender and each item has a line to itself, so that grep and diff work on the file.
+pub fn add_availability(merged: Availability, add: fn([u8]) fails io.Error) {
+  add("\{\n\"night\": \"{merged.night}\",\n")
+  add("\"easy_to_borrow_copies\": {merged.easy_to_borrow_copies},\n\"lenders\": ")
+  add_sorted_object(merged.lenders, add)
+  add(",\n\"items\": ")
+  add_sorted_object(merged.items, add)
+  add("\n}\n")
 }
 
 fn add_sorted_object<T: Json>(members: Map<Text, T>, add: fn([u8]) fails io.Error) {

@@ -17,7 +17,7 @@ data Published is Json {
 fn hold_here() -> Hold { Hold(".", io.stat(".")) }
 
 fn expect_to_read_back(merged: Availability) {
-  publish(hold_here(), merged)
+  publish(hold_here(), add => add_availability(merged, add))
   text = io.read_text("out/availability.json")
   expect json.decode_strict<Published>(text) == Published {
     night: merged.night,
