@@ -295,6 +295,57 @@ test "an accepted list is the one to fall back on, and malformed output is never
   })
 }
 
+// Has a lender print this many good lines.
+fn prints_lines(lender: Str, count: Int) {
+  prints(lender, List.filled_by(count, i => "i{i}\t1\n").join(""))
+}
+
+// What the report says of a lender whose 10 lines of 2027-03-01 are kept.
+fn fell_from_ten(lender: Str, lines: Int, age: Str) -> Text {
+  """
+    {lender}: its converter's line count fell from 10 to {lines}.
+      Kept its list of 2027-03-01, {age} old.
+      If the drop is real, run again with --retry --accept and this lender's name.
+    """
+}
+
+test "accepting a drop doesn't let in a list under half of what was reported" {
+  with_gather(() => {
+    configure(["ash", "birch", "cedar"])
+    for name in ["ash", "birch", "cedar"] { prints_lines(name, 10) }
+    _ = run_command("network --night 2027-03-01")
+    for (name, lines) in [("ash", 4), ("birch", 4), ("cedar", 3)] { prints_lines(name, lines) }
+    expect_stale_report(
+      "network --night 2027-03-02",
+      """
+        Night of 2027-03-02: 0 fresh, 3 stale.
+        {fell_from_ten("ash", 4, "1 night")}
+        {fell_from_ten("birch", 4, "1 night")}
+        {fell_from_ten("cedar", 3, "1 night")}
+        """,
+    )
+
+    accept_all = "--accept ash --accept birch --accept cedar"
+    for (name, lines) in [("ash", 0), ("birch", 2), ("cedar", 1)] { prints_lines(name, lines) }
+    expect_stale_report(
+      "network --night 2027-03-02 --retry {accept_all}",
+      """
+        Night of 2027-03-02: 1 fresh, 2 stale.
+        Ran only: ash, birch, cedar.
+        {fell_from_ten("ash", 0, "1 night")}
+        {fell_from_ten("cedar", 1, "1 night")}
+        """,
+    )
+
+    // Ash's drop to 0 has now been reported, birch has none on record, and cedar's was to 1.
+    for name in ["birch", "cedar"] { prints_lines(name, 0) }
+    expect_stale_report(
+      "network --night 2027-03-03 {accept_all}",
+      "Night of 2027-03-03: 2 fresh, 1 stale.\n{fell_from_ten("cedar", 0, "2 nights")}",
+    )
+  })
+}
+
 test "a drop is judged against the saved list, whatever its night and its copies" {
   with_gather(() => {
     write_file(
