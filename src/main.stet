@@ -184,6 +184,17 @@ fn conclude(
 
   claim before outputs.add_availability(file, _) { night.shows_no_collapsed_list(file) }
 
+  // Whatever staff accept, no list shrinks to under half the size that they were last told of.
+  claim before outputs.save_last_good(_, saved) {
+    every name, list in saved.lenders {
+      if night.latest_run?.verdicts.get(name) is some(:stale(:collapsed(_, reported)))
+          and night.last_good.get(name) is some(had)
+          and list.holdings.size < had.holdings.size.ceil_div(2) {
+        2 * list.holdings.size >= reported
+      }
+    }
+  }
+
   // No borrower is offered a copy from a list that is older than max_stale_nights.
   claim before outputs.add_availability(file, _) { night.shows_no_expired_list(file) }
 

@@ -1210,7 +1210,14 @@ fn Plan.script(self) -> Script {
 }
 
 // A lender's last good list. `age` is none until it has one, and negative if it's from the future.
-data Modeled { is_fresh: Bool = false, copies: [Int; 4] = [0; 4], lines: Int = 0, age: Int? = none }
+// `fell_to` has the lines that were reported, if the latest run left the lender held back.
+data Modeled {
+  is_fresh: Bool = false,
+  copies: [Int; 4] = [0; 4],
+  lines: Int = 0,
+  age: Int? = none,
+  fell_to: Int? = none,
+}
 
 fn Modeled.status(self) -> Str {
   if @is_fresh { "fresh" } else { "stale" }
@@ -1330,7 +1337,8 @@ fn Model.run(edit self, night: Night, rerun: Rerun?) {
   for i, plan in night.plans {
     had = @lists[i]
     lines = plan.copies.count(copies => copies is not none)
-    is_held_back = plan.fault is none and not night.accepts[i] and lines < had.lines - lines
+    needs_half_of = if night.accepts[i] { had.fell_to else 0 } else { had.lines }
+    is_held_back = plan.fault is none and lines < needs_half_of - lines
     if is_held_back and chosen.has(i) {
       drops.push("\n{names[i]}: its converter's line count fell from {had.lines} to {lines}.\n")
     }
@@ -1344,7 +1352,8 @@ fn Model.run(edit self, night: Night, rerun: Rerun?) {
       for t, printed in plan.copies { copies[t] = printed else 0 }
       Modeled { is_fresh: true, copies, lines, age: 0 }
     } else {
-      Modeled { ..had, is_fresh: false, age: had.age.map(age => age + nights_on) }
+      fell_to: Int? = if is_held_back { lines } else { none }
+      Modeled { ..had, is_fresh: false, age: had.age.map(age => age + nights_on), fell_to }
     }
   }
 
@@ -1390,6 +1399,35 @@ test "any week of nights matches the model" (week: Week) {
     var model = Model {}
     for night in week { model.run(night, none) }
   })
+}
+
+// Drawn weeks seldom have a drop that is followed by a worse one, so this tries them all.
+test "any two drops in a row match the model" {
+  (first, second) = (each(0..=2), each(0..=2))
+  (is_first_accepted, nights_passed, is_rerun) = (each(false, true), each(0, 1), each(false, true))
+  with_gather(() => {
+    var model = Model {}
+    model.run(night_of_lines(4, false, 0), none)
+    model.run(night_of_lines(first, is_first_accepted, 1), none)
+    rerun = Rerun { only: [false; 4], retry: true, names_night: true }
+    model.run(night_of_lines(second, true, nights_passed), if is_rerun { rerun } else { none })
+  })
+}
+
+// A night on which every converter prints this many lines.
+fn night_of_lines(lines: Int, is_accepted: Bool, nights_passed: NightsPassed) -> Night {
+  var copies: [Few?; 4] = [none; 4]
+  for t in 0..lines { copies[t] = 1 }
+  Night {
+    nights_passed,
+    threshold: 1,
+    max_running: 4,
+    max_stale_nights: none,
+    first: 0,
+    absent: none,
+    plans: [Plan { copies, fault: none }; 4],
+    accepts: [is_accepted; 4],
+  }
 }
 
 type Reruns = List<(Night, Rerun)> where it.size <= 4
