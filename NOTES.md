@@ -23,6 +23,7 @@ None.
 17. A converter that removes out/ costs no lender its fresh list or its last good one.
 18. A run never overwrites another run's lists that it didn't read.
 19. A run that runs out of memory without publishing leaves the saved lists and statuses as they were.
+20. Accepting a reported drop never lets in a list under half the size that was reported.
 
 ## Other rules
 - A lender that has never had a good run is stale, with no items and no age.
@@ -34,6 +35,7 @@ None.
 - A night's raw output and old lists are freed before the merge.
 - A lender that is removed from the config, or renamed, loses its last good list at the next run, with no warning.
 - Output that is both short and malformed is reported as malformed.
+- A drop counts as reported once its run has saved, even if that run then failed to publish or to print its report.
 - In a full run, `--accept` for a lender whose list isn't held back does nothing. In a rerun it still chooses that lender, even a fresh one.
 - Giving `--night` twice stops the run with code 2.
 - `--retry` may be given twice, and means the same.

@@ -34,7 +34,7 @@ birch: its converter couldn't be started: no such file or folder.
 |-|-|
 | `--only NAME` | Reruns this lender, fresh or stale. It may be repeated. A name that isn't in the config stops the run |
 | `--retry` | Reruns every lender that isn't fresh |
-| `--accept NAME` | Uses this lender's list on this run, however many lines it has lost. In a rerun it also chooses the lender. It excuses no other failure, and may be repeated. A name that isn't in the config stops the run |
+| `--accept NAME` | Uses this lender's list on this run, though it has lost over half of its lines, within the limit under "A list that collapses". In a rerun it also chooses the lender. It excuses no other failure, and may be repeated. A name that isn't in the config stops the run |
 | `--night YYYY-MM-DD` | Takes this date as tonight, whatever the clock says. Anything but a real date in that form stops the run |
 
 | Setting | Meaning |
@@ -68,6 +68,10 @@ ash: its converter's line count fell from 40000 to 3000.
 ```
 
 It's held back every night until it recovers or staff accept it. Lines with 0 copies count, in both lists. A lender with no last good list, or an empty one, is never held back.
+
+If the latest run, of whatever night, left the lender held back, `--accept` covers just that drop. Output with fewer than half of the lines that were then reported, here fewer than 1500, is held back again. The report gives the new drop from the last good list, and staff may accept that next.
+
+If the latest run left no drop for the lender, `--accept` takes any, even to an empty list. That's so if its converter has failed in some other way since a drop was reported.
 
 A list that loses half of its lines or fewer is still believed, even if it does so night after night.
 

@@ -63,14 +63,21 @@ fn Slot.fall_back(take self, take problem: Problem) -> Standing {
   :stale(problem, last_good)
 }
 
-fn Slot.fill(take self, outcome: Outcome, is_accepted: Bool) -> Standing {
+// Accepting a drop that was reported covers just that drop. With none on record, it covers any.
+fn Verdict.lets_accept(self, lines: Size) -> Bool {
+  :stale(:collapsed(_, reported)) = self else return true
+  2 * lines >= reported
+}
+
+fn Slot.fill(take self, outcome: Outcome, is_accepted: Bool, previous: Verdict) -> Standing {
   match outcome {
     :failed(problem) => @fall_back(problem)
     :printed(output) => {
       holdings = feed.parse(output) catch e { return @fall_back(:malformed(e)) }
 
       // A converter that has lost its export may still exit with 0.
-      if not is_accepted and @last_good is some(kept) and 2 * holdings.size < kept.holdings.size {
+      is_excused = is_accepted and previous.lets_accept(holdings.size)
+      if not is_excused and @last_good is some(kept) and 2 * holdings.size < kept.holdings.size {
         return @fall_back(:collapsed(kept.holdings.size, holdings.size))
       }
 
@@ -91,8 +98,18 @@ fn Slot.carry_over(take self, verdict: Verdict) -> Standing {
   }
 }
 
-spec fn is_held_back(output: [u8], last_good: GoodList?, is_accepted: Bool) -> Bool {
-  not is_accepted and last_good is some(had) and 2 * feed.line_count(output) < had.holdings.size
+spec fn is_held_back(
+  output: [u8],
+  last_good: GoodList?,
+  is_accepted: Bool,
+  previous: Verdict?,
+) -> Bool {
+  doubled = 2 * feed.line_count(output)
+  last_good is some(had)
+    and doubled < had.holdings.size
+    and if is_accepted {
+      previous is some(:stale(:collapsed(_, reported))) and doubled < reported
+    }
 }
 
 spec fn is_cause(
@@ -100,11 +117,12 @@ spec fn is_cause(
   outcome: Outcome,
   last_good: GoodList?,
   is_accepted: Bool,
+  previous: Verdict?,
 ) -> Bool {
   match outcome {
     :failed(failure) => problem == failure
     :printed(output) if not feed.is_well_formed(output) => problem is :malformed(_)
-    :printed(output) => is_held_back(output, last_good, is_accepted)
+    :printed(output) => is_held_back(output, last_good, is_accepted, previous)
       and problem is :collapsed(had_lines, lines)
       and last_good?.holdings.size == had_lines
       and lines == feed.line_count(output)
@@ -116,13 +134,14 @@ pub spec fn follows_from(
   outcome: Outcome,
   last_good: GoodList?,
   is_accepted: Bool,
+  previous: Verdict?,
 ) -> Bool {
   match standing {
     :fresh(holdings) => outcome is :printed(output)
       and feed.is_whole_list(holdings, output)
-      and not is_held_back(output, last_good, is_accepted)
+      and not is_held_back(output, last_good, is_accepted, previous)
     :stale(problem, kept) =>
-      is_cause(problem, outcome, last_good, is_accepted) and identical(kept, last_good)
+      is_cause(problem, outcome, last_good, is_accepted, previous) and identical(kept, last_good)
   }
 }
 
@@ -142,7 +161,7 @@ pub spec fn is_carried_over(
 }
 
 // `names` has all of the lenders, and `outcomes` those that were run. `accepted` has the ones whose
-// lists may drop by any number of lines.
+// drops staff have accepted.
 pub fn settle(
   names: [Text],
   outcomes: Map<Text, Outcome>,
@@ -157,7 +176,13 @@ pub fn settle(
   // One that wasn't run is as it was.
   claim every name, standing in result {
     if outcomes.get(name) is some(outcome) {
-      follows_from(standing, outcome, earlier.lenders.get(name), accepted.has(name))
+      follows_from(
+        standing,
+        outcome,
+        earlier.lenders.get(name),
+        accepted.has(name),
+        earlier.latest_run?.verdicts.get(name),
+      )
     } else {
       is_carried_over(
         standing,
@@ -172,7 +197,7 @@ pub fn settle(
   for name in names {
     slot = Slot { last_good: earlier.lenders.get(name) }
     standings[name] = if outcomes.get(name) is some(outcome) {
-      slot.fill(outcome, accepted.has(name))
+      slot.fill(outcome, accepted.has(name), earlier.verdict(name, tonight))
     } else {
       slot.carry_over(earlier.verdict(name, tonight))
     }

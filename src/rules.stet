@@ -20,10 +20,15 @@ pub spec data Night {
   date: Date,
 }
 
+// The lines that the latest run said a lender had fallen to, or 0 if it wasn't held back.
+spec fn Night.reported_lines(self, name: Text) -> Int {
+  if @latest_run?.verdicts.get(name) is some(:stale(:collapsed(_, lines))) { lines } else { 0 }
+}
+
 spec fn Night.lines_needed(self, name: Text) -> Int {
-  if @accepted.has(name) { return 0 }
   had = @last_good.get(name) else return 0
-  had.holdings.size.ceil_div(2)
+  half = had.holdings.size.ceil_div(2)
+  if @accepted.has(name) { min(half, @reported_lines(name).ceil_div(2)) } else { half }
 }
 
 // What the lender's converter printed, if it succeeded and that is well formed and long enough.
@@ -224,11 +229,15 @@ pub proof fn accepting_excuses_only_a_drop(night: Night, accepted: Set<Text>, na
       and other.is_fresh(name) == night.is_fresh(name)
   }
 
-  // An accepted lender is fresh exactly when its converter succeeded with well-formed output. That
-  // leaves out only one that stays fresh without being run, which `gather` rules out.
+  // An accepted lender is fresh exactly when its converter succeeded with well-formed output, of at
+  // least half the lines of any reported drop, or else of its list. That leaves out only one that
+  // stays fresh without being run, which `gather` rules out.
+  spec had_lines = night.last_good.get(name)?.holdings.size else 0
   claim if accepted.has(name) and not night.stays_fresh(name) {
     other.is_fresh(name)
-      == (night.outcomes.get(name) is some(:printed(output)) and feed.is_well_formed(output))
+      == (night.outcomes.get(name) is some(:printed(output))
+        and feed.is_well_formed(output)
+        and 2 * feed.line_count(output) >= min(night.reported_lines(name), had_lines))
   }
 }
 

@@ -3,7 +3,13 @@ part of rules
 
 spec fn Night.gives(self, name: Text, standing: Standing) -> Bool {
   if @outcomes.get(name) is some(outcome) {
-    lenders.follows_from(standing, outcome, @last_good.get(name), @accepted.has(name))
+    lenders.follows_from(
+      standing,
+      outcome,
+      @last_good.get(name),
+      @accepted.has(name),
+      @latest_run?.verdicts.get(name),
+    )
   } else {
     @latest_run is some(run)
       and run.night == @date
