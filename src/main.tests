@@ -195,6 +195,38 @@ test "the report says what went wrong" {
   })
 }
 
+test "an error in color is quoted without its codes" {
+  with_gather(() => {
+    configure(["ash", "birch", "cedar", "elm"])
+    for (name, said, code) in [
+      ("ash", "\u{1b}[31mcatalog is locked\n\u{1b}[0m", 1),
+      ("birch", "\u{1b}[01;31m\u{1b}[Kerror:\u{1b}[m\u{1b}[K no export [0m\n", 2),
+      ("cedar", "\u{1b}[0m\n", 3),
+      ("elm", "disk full\n{"\u{1b}[0m".repeat(200)}", 4),
+    ] {
+      Exec.register(name, Script { steps: [:stderr(said)], code })
+    }
+
+    expect_stale_report(
+      "network --night 2027-03-02",
+      """
+        Night of 2027-03-02: 0 fresh, 4 stale.
+        ash: its converter exited with code 1.
+          It said: catalog is locked
+          It has had no good run yet, so it has no items.
+        birch: its converter exited with code 2.
+          It said: error: no export [0m
+          It has had no good run yet, so it has no items.
+        cedar: its converter exited with code 3.
+          It has had no good run yet, so it has no items.
+        elm: its converter exited with code 4.
+          It said: disk full
+          It has had no good run yet, so it has no items.
+        """,
+    )
+  })
+}
+
 test "a run saves its night and its verdicts with the lists" {
   with_gather(() => {
     Exec.register("ash", Script { steps: [:stderr("a warning\n")] })
