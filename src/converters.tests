@@ -112,6 +112,64 @@ test "however standard error arrives, the end of its last line is kept" (runs: L
   expect last_error_after(pieces) == (written.last() else "").trim().last_bytes(300).trim()
 }
 
+// Terminal codes, their parts, and what may be taken for them.
+table Fragment      | text: Str {
+  code              | "\u{1b}[1;31m"
+  escape            | "\u{1b}"
+  opening           | "\u{1b}["
+  bracket           | "["
+  digit             | "0"
+  semicolon         | ";"
+  nearly_all_digits | "123456789012345678901234567890123456789012345678901234567890123"
+  letter            | "K"
+  question_mark     | "?"
+  tilde             | "~"
+  accent            | "é"
+  line_ending       | "\n"
+}
+
+// What is left of a text without its codes, worked out from all of it at once.
+fn without_codes(text: Str) -> Text {
+  parts = text.split('\u{1b}').list()
+  var kept = copy parts[0]
+  for part in parts[1..] {
+    end = part.bytes.find_where(byte => byte.is_letter()) else 0
+    is_code = part.starts_with("[")
+      and 1 <= end <= 65
+      and part.bytes[1..end].all(byte => byte.is_digit() or byte == ';')
+    if is_code { kept.add(part[end + 1..]) } else { kept.add("\u{1b}{part}") }
+  }
+
+  kept
+}
+
+// Expects the same quote however standard error is cut up.
+fn expect_quote_without_codes(whole: Str) {
+  written = without_codes(whole)
+  last_line = written.lines().last_where(line => not line.is_blank()) else ""
+  for piece_size in [1, 2, 7, 4096] {
+    var capture = Capture { time_limit: 60s }
+    for piece in whole.bytes.chunks(piece_size) { capture.add_error(piece) }
+    expect capture.last_error() == last_line.trim().last_bytes(300).trim()
+  }
+}
+
+test "terminal codes, and nothing else, are left out of the quote" (
+  fragments: List<(Fragment, Bool)>,
+) {
+  expect_quote_without_codes(
+    fragments
+      .map(((fragment, is_run)) => fragment.text.repeat(if is_run { 64 } else { 1 }))
+      .join("")
+  )
+}
+
+test "a code has up to 64 digits and semicolons, and one that isn't finished is kept" {
+  middle = each("0", ";").repeat(each(0, 63, 64, 65))
+  ending = each("m", "Z", "", "~", "é", "\n", "\u{1b}[0mm")
+  expect_quote_without_codes("said \u{1b}[{middle}{ending}")
+}
+
 // The rest of this file checks that what becomes of a converter depends on nothing but itself.
 
 type MaxRunning = u8 where 1 <= it <= 4
