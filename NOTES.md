@@ -55,6 +55,7 @@ None.
 - If there aren't the file descriptors or the processes for `max_running` converters, fewer run at once. One that can't start while no other is running is stale. A process that a converter itself fails to start is its own affair.
 - A process that is still running 2 seconds after its converter exits is killed, and the lender is stale.
 - Standard error alone doesn't fail a converter. For a stale lender, the report quotes its last line that isn't blank, or the last 300 bytes of a longer one.
+- Terminal codes are left out of standard error before that line is chosen and cut. A code is ESC, `[`, up to 64 digits and semicolons, and an ASCII letter. That's done once, so what is left around a code never forms another. Other control characters are shown as U+FFFD.
 - A damaged last-good.json stops the run before any converter starts, and is left as it is.
 - The folder and its out/ may be links. The run stops with code 2 if lenders.json is a link that leaves the folder, or a file in out/ is one that leaves out/.
 - A time zone that the machine doesn't have stops the run before any converter starts. With `--night`, the zone isn't needed, and isn't read.

@@ -8,6 +8,7 @@ import system
 import tasks
 import ./config { Config }
 import ./lenders { Outcome, Problem }
+import ./terminal_codes { Filter }
 
 // How long a process has before it is killed, once its converter has exited or been sent SIGTERM.
 const grace = 2s
@@ -25,7 +26,12 @@ const error_tail_bytes = quoted_bytes + 3
 pub data Runs { outcomes: Map<Text, Outcome> = Map(), last_errors: Map<Text, Text> = Map() }
 
 // What a running converter has written. `output` is none once it has written too much.
-type Capture { time_limit: Duration, output: List<u8>? = some([]), error_tail: List<u8> = [] }
+type Capture {
+  time_limit: Duration,
+  output: List<u8>? = some([]),
+  error_filter: Filter = Filter.new(),
+  error_tail: List<u8> = [],
+}
 
 fn Capture.add_output(edit self, bytes: [u8], max_bytes: Int) {
   // Output is kept whole up to the limit. Past that, none of it is, so it's never just cut short.
@@ -41,14 +47,14 @@ fn Capture.add_output(edit self, bytes: [u8], max_bytes: Int) {
 
 fn Capture.add_error(edit self, bytes: [u8]) {
   // Blank space at the end is cut separately, so that it can't push out the last words.
-  all = concat([@error_tail, bytes])
+  all = concat([@error_tail, @error_filter.add(bytes)])
   end = all.trim_end().size
   @error_tail =
     concat([all[..end].last_items(error_tail_bytes), all[end..].last_items(error_tail_bytes)])
 }
 
 fn Capture.last_error(self) -> Text {
-  tail = @error_tail.trim_end().utf8_lossy()
+  tail = concat([@error_tail, @error_filter.unfinished]).trim_end().utf8_lossy()
   quoted = tail.last_bytes(quoted_bytes)
   (quoted.cut_last('\n').1 else quoted).trim()
 }
