@@ -1,7 +1,8 @@
 # Notes
 
 ## Open questions
-None.
+- Should the lists have a copy outside out/? If a converter removes out/, they are only in memory until every converter has ended. A kill, a power cut or running out of memory just then loses them, against rules 7, 17 and 19. A copy would close that gap, but then removing last-good.json might no longer forget them.
+- Should a list that is too large for the disk be saved? Only running out of memory leaves the lists as they were. If last-good.json fits and availability.json doesn't, the list is saved, and later nights exit with 2 until there is room or staff accept the lender's shorter list.
 
 ## Rules that must always hold
 1. Every lender appears exactly once in the availability file, either fresh or stale.
@@ -59,9 +60,9 @@ None.
 - A damaged last-good.json stops the run before any converter starts, and is left as it is.
 - The folder and its out/ may be links. The run stops with code 2 if lenders.json is a link that leaves the folder, or a file in out/ is one that leaves out/.
 - A time zone that the machine doesn't have stops the run before any converter starts. With `--night`, the zone isn't needed, and isn't read.
-- If out/ is removed, moved or made anew during a run, both files go into the out/ that is there at the end, which is made if need be. A file or a dangling link that was left in its place is removed.
+- If out/ is removed, moved or made anew during a run, both files go into the out/ that is there at the end, which is made if need be. A file or a dangling link that was left in its place is removed, and a link that was removed comes back as a plain folder.
 - A run stops with code 2 and says "replaced" if the folder is no longer the one whose config it read, or has gone. So it does if out/ is now another folder that has a last-good.json, even a copy of its own, or that another run is using, or if its own last-good.json now has other lists. One that was only touched, spoiled or removed is written as usual.
-- A replaced folder is only noticed once the converters have ended, so those that start after the swap run in the new one.
+- A replaced folder is only noticed once the converters have ended, so those that start after the swap run in the new one. If the swap comes as the files are being put in place, they may be in the old one.
 - A run refuses to start while another is using the folder or its out/. For that it makes an empty .gather-lock/ in the folder, and leaves it there. If it may not write in the folder, it locks only out/.
 - If the gather is killed, its converters are too. If that's just after it has saved the new lists, or if availability.json can't be written, they are kept but not published until the next run, which may be a rerun.
 - A run that is killed or runs out of memory may leave a hidden draft in out/, which the next run removes.

@@ -50,10 +50,10 @@ birch: its converter couldn't be started: no such file or folder.
 |-|-|
 | 0 | The file is published, and every lender is fresh |
 | 1 | The file is published, and some lender is stale |
-| 2 | The run couldn't start or couldn't save. Standard error says why |
+| 2 | The run couldn't start or couldn't save, or its folder was replaced. Standard error says why |
 | 3 | The file is published, but the report couldn't be written |
 
-Any other code means that the run was killed, ran out of memory or met a bug, and may not have published.
+Any other code means that the run was killed, ran out of memory or met a bug, and may not have published. One that runs out of memory without publishing leaves the saved lists and statuses as they were.
 
 ## The line format
 A converter prints a line for each item, and exits with 0. A line is the item's id, a tab, the number of copies (0 to 4294967295), and LF or CR LF, even on the last line. An id is visible ASCII with no spaces, is compared exactly, and appears once. Anything else is malformed, including a blank line.
@@ -133,6 +133,13 @@ Ran only: ash, cedar.
 - A rerun publishes the whole file even if it chooses nobody, and then says `Ran no converters.` So it also publishes a run that was killed after saving its lists.
 - A folder last written by a version without reruns needs a full run first, which uses its lists as before. That version can't read last-good.json afterwards, unless its `latest_run` is removed.
 
+## A folder that changes during a run
+If a converter or anyone else removes out/, moves it or makes it anew, the run still ends with both files in out/. It has the last good lists in memory, and puts them back once every converter has ended, so they are lost if it's killed or runs out of memory before then.
+
+If the folder has been replaced, or out/ is now another folder that has saved lists, or other lists have been copied in, the run writes neither file. It exits with 2, and says which was replaced.
+
+A second run is refused with 2 while the folder is in use. The empty .gather-lock/ in the folder is for that, so converters should leave it alone.
+
 ## The availability file
 ```json
 {
@@ -164,7 +171,7 @@ Who is run:
 
 Who is fresh:
 - A chosen lender is fresh exactly when its converter succeeded, all of its output is in the line format, and the list isn't held back. Its list is then exactly those lines, and is saved with tonight's date.
-- A list is held back exactly when it has fewer than half the lines of the last good one, and staff haven't accepted it. That's so even if the last good one has expired.
+- A list is held back exactly when it has fewer than half the lines of the last good one, and either staff haven't accepted it, or the latest run left the lender held back and it has fewer than half the lines that were then recorded. That's so even if the last good one has expired.
 - Any other chosen lender is stale. None of its output is published, and its last good list is kept, with its date.
 - A lender that isn't chosen keeps its list, status and age. One that is new to the config is stale.
 - Accepting a lender changes nothing for another, and never lets failed or malformed output in.
@@ -175,7 +182,9 @@ What is published:
 - No copy is listed or counted from a list that has expired. Every other list's copies are shown, whether or not its lender was chosen.
 - Expiry removes those copies and changes nothing else: no lender's status, date or age, no saved list, and no item's fresh copies.
 - An item is published exactly when some lender has a copy in a list that hasn't expired. It shows each such lender once, with its copies and its status. It's easy to borrow exactly when its fresh copies reach the threshold.
-- Nothing is published until the lists are saved. The night and every lender's status go into that same save.
+- No new list is saved until the whole availability file has been merged and turned into text.
+- That text goes into a hidden draft, which is finished only once the lists are saved. The night and every lender's status go into that same save. That an unfinished draft is never published is only tested.
+- The only other save is of just the lists and statuses that the run loaded.
 - A run exits with 0, 1 or 3 only after the file is published, and 0 and 1 say correctly whether every lender is fresh. One that stops with an error before that exits with 2.
 
 These steps are each proved alone, and that the run uses them rightly is only tested:
@@ -195,8 +204,11 @@ The program checks that no sum overflows, and that each converter starts and end
 - Starting the converters, giving each lender its own converter's output, applying the config's limits on time, size and number, stopping a runaway, and that one converter can't spoil another's run, even if it's slow to start or file descriptors or processes run short. The shortage of processes is simulated.
 - Finding the local time, in zones on both sides of UTC, and refusing a zone that is unknown.
 - The text of availability.json, by reading it back, with quotes and backslashes in names and ids.
+- Leaving terminal codes out of standard error, however it's cut up.
 - The report, including its line on an expired list, and what a rerun repeats of a lender that it didn't choose.
 - Refusing a damaged last-good.json, and reading one from before there were reruns.
 - The whole command, by comparing it with a model over generated weeks and reruns. That has four lenders that come and go, four items, lists that grow and shrink, drops that may be accepted, a changing threshold and `max_stale_nights`, and a clock that may be set back.
+- That losing out/ costs no list, and that replacing the folder or out/ overwrites none, at each of a run's file operations in turn. That's checked on every save, but lists that are copied over last-good.json in the moment after the check are still overwritten.
+- That running out of memory before publishing leaves the saved lists alone, by real runs under a rising limit.
 - That raw output and old lists are freed before the merge, by comparing the peak memory of real runs.
 - That a kill, a power cut, a failing disk or a second run leaves whole files, loses no good list, and never pairs one run's lists with another's statuses.

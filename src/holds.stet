@@ -88,6 +88,7 @@ fn Hold.regain_out(edit self) {
 // Calls `write` with out/ in place. If out/ goes meanwhile, it's regained and written again.
 pub fn Hold.write<E>(edit self, write: fn(edit Hold) fails E) {
   loop {
+    // In this order, a folder that is replaced between the two isn't taken for a lost out/.
     has_out = @has_out()
     @check_folder()
     if not has_out { @regain_out() }
