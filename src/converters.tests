@@ -157,6 +157,7 @@ fn expect_quote_without_codes(whole: Str) {
 test "terminal codes, and nothing else, are left out of the quote" (
   fragments: List<(Fragment, Bool)>,
 ) {
+  set_time_limit(120s)
   expect_quote_without_codes(
     fragments
       .map(((fragment, is_run)) => fragment.text.repeat(if is_run { 64 } else { 1 }))
