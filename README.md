@@ -85,7 +85,7 @@ birch: its converter exited with code 4.
   Its list of 2027-02-21, 8 nights old, has expired, so it has no items.
 ```
 
-A list that is dated after tonight hasn't expired. The lender is run as usual, and its next good run makes it fresh.
+A list that is dated after tonight is kept and hasn't expired, and the report says to check the clock. The lender is run as usual, and its next good run makes it fresh.
 
 An expired list stays in out/last-good.json. So it's shown again if the setting is raised or removed, and output with fewer than half its lines is still held back until staff accept it.
 
@@ -130,11 +130,11 @@ Ran only: ash, cedar.
 
 - A chosen lender is judged against its last good list, even tonight's. If it was fresh and now fails, it's stale, with an age of 0.
 - The config is read anew. A changed threshold applies to every item, and a changed `max_stale_nights` to every lender. A removed lender goes, with its list. A changed command or limit matters when that lender is next run. A new lender is stale until it's run, and `--retry` chooses it.
-- A rerun publishes the whole file even if it chooses nobody, and then says `Ran no converters.` So it also publishes a run that was killed after saving its lists.
+- A rerun publishes the whole file even if it chooses nobody, and then says `Ran no converters.` So it also publishes a run that saved its lists, and then was killed or couldn't write availability.json.
 - A folder last written by a version without reruns needs a full run first, which uses its lists as before. That version can't read last-good.json afterwards, unless its `latest_run` is removed.
 
 ## A folder that changes during a run
-If a converter or anyone else removes out/, moves it or makes it anew, the run still ends with both files in out/. It has the last good lists in memory, and puts them back once every converter has ended, so they are lost if it's killed or runs out of memory before then.
+If a converter or anyone else removes out/, moves it or makes it anew, the run still ends with both files in out/.
 
 If the folder has been replaced, or out/ is now another folder that has saved lists, or other lists have been copied in, the run writes neither file. It exits with 2, and says which was replaced.
 
@@ -157,9 +157,13 @@ A second run is refused with 2 while the folder is in use. The empty .gather-loc
 
 `copies` includes stale lenders' copies, and `fresh_copies` doesn't. A night lasts from noon to noon in the machine's time zone (or TZ's), and has its evening's date. A run that is scheduled near noon could count a night twice or not at all, so give it `--night`.
 
-Keep out/last-good.json, which holds the lists to fall back on, and the latest run's night, statuses and "It said" lines. A lender that is removed from the config, or renamed, loses its list at the next run, even if it was only left out for a night.
+Keep out/last-good.json, which holds the lists to fall back on, and the latest run's night, statuses and "It said" lines. A lender that is removed from the config, or renamed, loses its list at the next run, with no warning. If it's put back, even on the same night, it's a new lender.
 
-`max_output_bytes` is the only limit on size, and it limits each converter, not the run. Every lender's output is held in memory, where a good list can take over 30 times its size. One 49 MB list of short ids, which the sample's limit allows, took 1.6 GB, and one of four-character ids took 2 GB. Ten million different items took about 15 seconds and 3.4 GB.
+## Limits
+- `max_output_bytes` has to be set. It's the only limit on size, and it limits each converter, not the run. Every lender's output is held in memory, where a good list can take over 30 times its size. One 49 MB list of short ids, which the sample's limit allows, took 1.6 GB, and one of four-character ids took 2 GB. Ten million different items took about 15 seconds and 3.4 GB.
+- A list that is too large for the disk is still saved, if last-good.json fits and availability.json doesn't. Later nights then exit with 2, until there is room or staff accept a shorter list from that lender.
+- The lists have no copy outside out/. If that is removed during a run, they are only in memory until every converter has ended. A kill, a power cut or running out of memory before they are put back loses them.
+- A replaced folder is only noticed once the converters have ended, so those that start after the swap run in the new one. If the swap comes as the files are being put in place, they may be in the old one.
 
 ## What's proved
 The proofs cover what a run decides. They start from the config and the options once those are read, the saved lists, tonight's date, and each converter's output or failure. They end at the values that go into availability.json. Running the converters and writing that file's text are only tested. src/rules.stet and src/main.stet state the rules, and src/feed.stet the line format.
