@@ -166,7 +166,7 @@ Keep out/last-good.json, which holds the lists to fall back on, and the latest r
 - A replaced folder is only noticed once the converters have ended, so those that start after the swap run in the new one. If the swap comes as the files are being put in place, they may be in the old one.
 
 ## What's proved
-The proofs cover what a run decides. They start from the config and the options once those are read, the saved lists, tonight's date, and each converter's output or failure. They end at the values that go into availability.json. Running the converters and writing that file's text are only tested. src/rules.stet and src/main.stet state the rules, and src/feed.stet the line format.
+The proofs cover what a run decides. They start from the config and the options once those are read, the saved lists, tonight's date, and each converter's output or failure. They end at the values that go into availability.json. Running the converters and writing that file's text are only tested. src/rules.stet, src/main.stet and src/outputs.stet state the rules, and src/feed.stet the line format.
 
 Who is run:
 - A full run chooses every lender. A rerun chooses just those that `--only` or `--accept` names, and with `--retry` those that aren't fresh. No other lender's converter is started.
@@ -187,7 +187,7 @@ What is published:
 - Expiry removes those copies and changes nothing else: no lender's status, date or age, no saved list, and no item's fresh copies.
 - An item is published exactly when some lender has a copy in a list that hasn't expired. It shows each such lender once, with its copies and its status. It's easy to borrow exactly when its fresh copies reach the threshold.
 - No new list is saved until the whole availability file has been merged and turned into text.
-- That text goes into a hidden draft, which is finished only once the lists are saved. The night and every lender's status go into that same save. That an unfinished draft is never published is only tested.
+- The lists are saved before the file is published. The night and every lender's status go into that same save.
 - The only other save is of just the lists and statuses that the run loaded.
 - A run exits with 0, 1 or 3 only after the file is published, and 0 and 1 say correctly whether every lender is fresh. One that stops with an error before that exits with 2.
 

@@ -13,7 +13,7 @@ import ./availability { Availability }
 import ./config { Config }
 import ./converters { Runs }
 import ./holds { Hold }
-import ./lenders { Run, Saved, Standings }
+import ./lenders { Saved }
 import ./nights
 import ./outputs
 import ./report
@@ -43,13 +43,12 @@ claim never uses files except [
   Hold.new,
   Hold.regain_out,
   outputs.save_last_good,
-  outputs.publish,
+  outputs.write_night,
 ]
 
-claim never uses outputs.save_last_good except [conclude, outputs.restore_last_good]
+claim never uses outputs.save_last_good except [outputs.write_night, outputs.restore_last_good]
 claim never uses outputs.restore_last_good except [gather]
-claim never uses outputs.publish except [write_files]
-claim never uses write_files except [conclude]
+claim never uses outputs.write_night except [conclude]
 claim never uses conclude except [gather]
 
 // Nothing starts a program but the run of the chosen converters.
@@ -198,13 +197,8 @@ fn conclude(
   // No borrower is offered a copy from a list that is older than max_stale_nights.
   claim before outputs.add_availability(file, _) { night.shows_no_expired_list(file) }
 
-  // No list is saved until the merge and the file's text are known to fit in memory.
-  claim before outputs.save_last_good(_, _) {
-    availability.merge returned _ and outputs.add_availability returned _
-  }
-
   // The exit codes are README.md's.
-  claim if succeeds { outputs.publish returned _ }
+  claim if succeeds { outputs.save_and_publish returned _ }
   claim if succeeds {
     result
       == if io.write_stdout failed _ {
@@ -239,7 +233,7 @@ fn conclude(
     rules.rules_hide_expired_lists(night, file)
   }
 
-  hold.write((edit held) => write_files(held, standings, run, setup))
+  hold.write((edit held) => outputs.write_night(held, standings, run, setup))
 
   text = report.write(standings, run.last_errors, tonight, setup.max_stale_nights, ran_only)
   io.write_stdout(text) catch e {
@@ -247,50 +241,6 @@ fn conclude(
   }
 
   if standings.all((_, standing) => standing is :fresh(_)) { all_fresh } else { some_stale }
-}
-
-fn write_files(hold: Hold, standings: Standings, run: Run, setup: Config) {
-  claim before outputs.save_last_good(_, saved) {
-    lenders.is_remembered(saved.lenders, standings, run.night) and identical(saved.latest_run, run)
-  }
-
-  claim before outputs.save_last_good(_, _) {
-    availability.merge returned _ and outputs.add_availability returned _
-  }
-
-  outputs.publish(hold, add => {
-    // The lists are saved before the draft is published, so none is shown and then lost in a crash.
-    claim if succeeds {
-      outputs.add_availability.calls.size == 1 and outputs.save_last_good returned _
-    }
-
-    hold.check()
-    draft_and_save(hold, standings, run, setup, add)
-  }) catch io.Error(e) {
-    // If it's only the draft that can't be written, a rerun can still publish tonight's lists.
-    draft_and_save(hold, standings, run, setup, _ => {}) catch _ {}
-    fail e
-  }
-}
-
-// The lists come last, since one that was saved and couldn't be merged would stop every later
-// night.
-fn draft_and_save(
-  hold: Hold,
-  standings: Standings,
-  run: Run,
-  setup: Config,
-  add: fn([u8]) fails io.Error,
-) {
-  merged =
-    availability.merge(standings, run.night, setup.easy_to_borrow_copies, setup.max_stale_nights)
-  outputs.add_availability(merged, add)
-  _ = take merged
-
-  outputs.save_last_good(hold, Saved {
-    lenders: lenders.remember(standings, run.night),
-    latest_run: run,
-  })
 }
 
 fn main() -> u8 {

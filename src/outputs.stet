@@ -4,9 +4,72 @@ import error
 import file_changes
 import io
 import json { Json }
+import system { Disk }
+import time { Date }
 import ./availability { Availability }
+import ./config { Config }
 import ./holds { Hold }
-import ./lenders { LastGood, Saved }
+import ./lenders { LastGood, Run, Saved, Standings }
+
+// Writes both files. If the availability file can't be written, it still tries to save the lists.
+pub fn write_night(hold: Hold, standings: Standings, run: Run, setup: Config) {
+  claim never uses files except [save_and_publish, save_last_good]
+  claim before save_last_good(_, saved) {
+    lenders.is_remembered(saved.lenders, standings, run.night) and identical(saved.latest_run, run)
+  }
+
+  // No list is saved until the merge and the file's text are known to fit in memory, since one that
+  // didn't would stop every later night.
+  claim before save_last_good(_, _) {
+    availability.merge returned _ and add_availability returned _
+  }
+
+  save_and_publish(hold, standings, run, setup) catch io.Error(cause) {
+    // The run fails either way, and it's the first failure that staff have to mend.
+    save_for_rerun(hold, standings, run, setup) catch _ {}
+    fail cause
+  }
+}
+
+// Drafts the availability file under a hidden name, saves the lists, and then gives the draft its
+// name. So no list is shown and then lost in a crash.
+fn save_and_publish(hold: Hold, standings: Standings, run: Run, setup: Config) {
+  claim never uses files except [files.read, io.save_with, save_last_good]
+
+  // Disk.publish is the step that names a draft, for either file. It never comes before the lists'
+  // save has got as far as encoding them, or after that save has failed. So the availability file's
+  // turn only comes once they are saved.
+  claim before Disk.publish(_, _, _) { json.encode<Saved> called and save_last_good never failed }
+  claim if succeeds {
+    add_availability.calls.size == 1 and save_last_good returned _ and io.save_with returned _
+  }
+
+  io.save_with("{hold.out_path()}/availability.json", add => {
+    hold.check()
+    merge_into(add, standings, setup, run.night)
+    save_last_good(hold, to_save(standings, run))
+  })
+}
+
+// Saves the lists of a night that couldn't be published, so that a rerun can publish them. The text
+// is made only to show that it fits in memory.
+fn save_for_rerun(hold: Hold, standings: Standings, run: Run, setup: Config) {
+  merge_into(discard, standings, setup, run.night)
+  save_last_good(hold, to_save(standings, run))
+}
+
+fn to_save(standings: Standings, run: Run) -> Saved {
+  Saved { lenders: lenders.remember(standings, run.night), latest_run: run }
+}
+
+fn discard(_text: [u8]) {}
+
+// The merged items are freed when this returns, which makes room for the lists' save.
+fn merge_into(add: fn([u8]) fails io.Error, standings: Standings, setup: Config, tonight: Date) {
+  merged =
+    availability.merge(standings, tonight, setup.easy_to_borrow_copies, setup.max_stale_nights)
+  add_availability(merged, add)
+}
 
 // A damaged file stops the run, since carrying on would save over every last good list.
 pub fn load_last_good(folder: Path) -> Saved {
@@ -49,7 +112,7 @@ fn has_other_lists(path: Path, earlier: Saved) -> Bool {
   found != earlier
 }
 
-pub fn save_last_good(hold: Hold, saved: Saved) {
+fn save_last_good(hold: Hold, saved: Saved) {
   claim if succeeds { file_changes.save_by_writer returned _ }
   claim before file_changes.save_by_writer(_, durable) { durable }
 
@@ -63,16 +126,8 @@ pub fn save_last_good(hold: Hold, saved: Saved) {
   })
 }
 
-// `fill` adds to a hidden draft, which becomes availability.json only if `fill` succeeds.
-pub fn publish<E>(hold: Hold, fill: fn(fn([u8]) fails io.Error) fails E | io.Error) {
-  claim never uses files except [io.save_with, fill]
-  claim if succeeds { io.save_with returned _ }
-
-  io.save_with("{hold.out_path()}/availability.json", fill)
-}
-
 // Each lender and each item has a line to itself, so that grep and diff work on the file.
-pub fn add_availability(merged: Availability, add: fn([u8]) fails io.Error) {
+fn add_availability(merged: Availability, add: fn([u8]) fails io.Error) {
   add("\{\n\"night\": \"{merged.night}\",\n")
   add("\"easy_to_borrow_copies\": {merged.easy_to_borrow_copies},\n\"lenders\": ")
   add_sorted_object(merged.lenders, add)

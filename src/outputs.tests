@@ -1,5 +1,4 @@
 import system { FakeDisk }
-import time { Date }
 import ./availability { Item, Lender, Offer }
 import ./feed { Holdings }
 import ./lenders { GoodList }
@@ -17,8 +16,8 @@ data Published is Json {
 fn hold_here() -> Hold { Hold(".", io.stat(".")) }
 
 fn expect_to_read_back(merged: Availability) {
-  publish(hold_here(), add => add_availability(merged, add))
-  text = io.read_text("out/availability.json")
+  io.save_with("availability.json", add => add_availability(merged, add))
+  text = io.read_text("availability.json")
   expect json.decode_strict<Published>(text) == Published {
     night: merged.night,
     easy_to_borrow_copies: merged.easy_to_borrow_copies,
