@@ -12,13 +12,13 @@ import zone
 import ./availability { Availability }
 import ./config { Config }
 import ./converters { Runs }
-import ./holds { Hold }
 import ./lenders { Saved }
 import ./nights
 import ./outputs
 import ./report
 import ./reruns { Request }
 import ./rules
+import ./workspaces { Workspace }
 
 // Runs each lender's converter, and merges their lists into one availability file.
 data Options {
@@ -40,8 +40,8 @@ Options is cli.Cli {
 claim never uses files except [
   files.read,
   exec.start,
-  Hold.new,
-  Hold.regain_out,
+  Workspace.new,
+  Workspace.regain_out,
   outputs.save_last_good,
   outputs.write_night,
 ]
@@ -62,7 +62,7 @@ const report_lost: u8 = 3
 
 fn gather(folder: Path, request: Request, named_night: Date?) -> u8 {
   // The lock is taken before the lists are read, and they are read before any converter starts.
-  claim before outputs.load_last_good(_) { Hold.new returned _ }
+  claim before outputs.load_last_good(_) { Workspace.new returned _ }
   claim before converters.run_all(_, _, _) { outputs.load_last_good returned _ }
 
   // No converter starts if staff have given a name that isn't a lender's.
@@ -122,25 +122,35 @@ fn gather(folder: Path, request: Request, named_night: Date?) -> u8 {
 
   claim if succeeds { last conclude returned result }
 
-  found = io.stat(folder)
+  // This comes before the config is read. Otherwise a folder that was replaced between the two
+  // would pass for the original, and be written by the other's config.
+  original_folder = io.stat(folder)
   setup = settings.json_file<Config>("{folder}/lenders.json")
   request.check_names(setup)
 
-  var hold = Hold(folder, found)
+  var workspace = Workspace(folder, original_folder)
   tonight = named_night else nights.night_at(zone.local(system.time_zone()).to_local(Clock.now()))
-  earlier = outputs.load_last_good(hold.out_path())
+  earlier = outputs.load_last_good(workspace)
   if request.is_rerun() { reruns.check_night(earlier.latest_run, tonight) }
 
   runs = converters.run_all(setup, request.choose(setup, earlier, tonight), folder)
 
   // If a converter has removed the lists, they mustn't stay only in memory, which may now run out.
-  hold.write((edit held) => outputs.restore_last_good(edit held, earlier))
-  conclude(edit hold, setup, runs, earlier, Set.of(request.accept), tonight, request.is_rerun())
+  workspace.retry_if_out_is_lost((edit current) => outputs.restore_last_good(edit current, earlier))
+  conclude(
+    edit workspace,
+    setup,
+    runs,
+    earlier,
+    Set.of(request.accept),
+    tonight,
+    request.is_rerun(),
+  )
 }
 
 // Saves, publishes and reports the night, and returns the exit code.
 fn conclude(
-  edit hold: Hold,
+  edit workspace: Workspace,
   setup: Config,
   take runs: Runs,
   take earlier: Saved,
@@ -233,7 +243,9 @@ fn conclude(
     rules.rules_hide_expired_lists(night, file)
   }
 
-  hold.write((edit held) => outputs.write_night(held, standings, run, setup))
+  workspace.retry_if_out_is_lost(
+    (edit current) => outputs.write_night(current, standings, run, setup)
+  )
 
   text = report.write(standings, run.last_errors, tonight, setup.max_stale_nights, ran_only)
   io.write_stdout(text) catch e {

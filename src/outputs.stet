@@ -8,11 +8,11 @@ import system { Disk }
 import time { Date }
 import ./availability { Availability }
 import ./config { Config }
-import ./holds { Hold }
 import ./lenders { LastGood, Run, Saved, Standings }
+import ./workspaces { Workspace }
 
 // Writes both files. If the availability file can't be written, it still tries to save the lists.
-pub fn write_night(hold: Hold, standings: Standings, run: Run, setup: Config) {
+pub fn write_night(workspace: Workspace, standings: Standings, run: Run, setup: Config) {
   claim never uses files except [save_and_publish, save_last_good]
   claim before save_last_good(_, saved) {
     lenders.is_remembered(saved.lenders, standings, run.night) and identical(saved.latest_run, run)
@@ -24,16 +24,16 @@ pub fn write_night(hold: Hold, standings: Standings, run: Run, setup: Config) {
     availability.merge returned _ and add_availability returned _
   }
 
-  save_and_publish(hold, standings, run, setup) catch io.Error(cause) {
+  save_and_publish(workspace, standings, run, setup) catch io.Error(cause) {
     // The run fails either way, and it's the first failure that staff have to mend.
-    save_for_rerun(hold, standings, run, setup) catch _ {}
+    save_for_rerun(workspace, standings, run, setup) catch _ {}
     fail cause
   }
 }
 
 // Drafts the availability file under a hidden name, saves the lists, and then gives the draft its
 // name. So no list is shown and then lost in a crash.
-fn save_and_publish(hold: Hold, standings: Standings, run: Run, setup: Config) {
+fn save_and_publish(workspace: Workspace, standings: Standings, run: Run, setup: Config) {
   claim never uses files except [files.read, io.save_with, save_last_good]
 
   // Disk.publish is the step that names a draft, for either file. It never comes before the lists'
@@ -44,18 +44,18 @@ fn save_and_publish(hold: Hold, standings: Standings, run: Run, setup: Config) {
     add_availability.calls.size == 1 and save_last_good returned _ and io.save_with returned _
   }
 
-  io.save_with("{hold.out_path()}/availability.json", add => {
-    hold.check()
+  io.save_with(workspace.availability_path(), add => {
+    workspace.check_not_replaced()
     merge_into(add, standings, setup, run.night)
-    save_last_good(hold, to_save(standings, run))
+    save_last_good(workspace, to_save(standings, run))
   })
 }
 
 // Saves the lists of a night that couldn't be published, so that a rerun can publish them. The text
 // is made only to show that it fits in memory.
-fn save_for_rerun(hold: Hold, standings: Standings, run: Run, setup: Config) {
+fn save_for_rerun(workspace: Workspace, standings: Standings, run: Run, setup: Config) {
   merge_into(discard, standings, setup, run.night)
-  save_last_good(hold, to_save(standings, run))
+  save_last_good(workspace, to_save(standings, run))
 }
 
 fn to_save(standings: Standings, run: Run) -> Saved {
@@ -72,7 +72,7 @@ fn merge_into(add: fn([u8]) fails io.Error, standings: Standings, setup: Config,
 }
 
 // A damaged file stops the run, since carrying on would save over every last good list.
-pub fn load_last_good(folder: Path) -> Saved {
+pub fn load_last_good(workspace: Workspace) -> Saved {
   // Only a missing file means that there are no lists.
   claim if succeeds {
     io.read returned _ or io.read failed io.Error { reason: :missing, .. }
@@ -85,7 +85,7 @@ pub fn load_last_good(folder: Path) -> Saved {
     }
   }
 
-  path: Path = "{folder}/last-good.json"
+  path = workspace.lists_path()
   contents = io.read(path) catch io.Error { reason: :missing, .. } {
     return Saved { lenders: LastGood() }
   }
@@ -97,13 +97,17 @@ pub fn load_last_good(folder: Path) -> Saved {
 
 // Puts back `earlier`, which the run loaded, if a converter has removed or spoiled last-good.json.
 // Fails if the file now has other lists.
-pub fn restore_last_good(edit hold: Hold, earlier: Saved) {
+pub fn restore_last_good(edit workspace: Workspace, earlier: Saved) {
   claim before save_last_good(_, saved) { identical(saved, earlier) }
 
-  if not hold.see_lists() { return }
-  if has_other_lists(hold.lists_path(), earlier) { fail holds.replaced(hold.lists_path()) }
-  save_last_good(hold, earlier)
-  _ = hold.see_lists()
+  if not workspace.have_lists_changed() { return }
+
+  // The file is marked before it's read, so that the save notices any change that comes later.
+  workspace.mark_lists_seen()
+  path = workspace.lists_path()
+  if has_other_lists(path, earlier) { fail workspaces.replaced(path) }
+  save_last_good(workspace, earlier)
+  workspace.mark_lists_seen()
 }
 
 fn has_other_lists(path: Path, earlier: Saved) -> Bool {
@@ -112,17 +116,17 @@ fn has_other_lists(path: Path, earlier: Saved) -> Bool {
   found != earlier
 }
 
-fn save_last_good(hold: Hold, saved: Saved) {
+fn save_last_good(workspace: Workspace, saved: Saved) {
   claim if succeeds { file_changes.save_by_writer returned _ }
   claim before file_changes.save_by_writer(_, durable) { durable }
 
-  file_changes.save_by_writer(hold.lists_path(), file => {
+  file_changes.save_by_writer(workspace.lists_path(), file => {
     claim before file_changes.Writer.add(_, contents) { json.spells(contents, saved) }
     claim if succeeds { file_changes.Writer.add.calls.size == 1 }
-    claim if succeeds { Hold.check returned _ }
+    claim if succeeds { Workspace.check_not_replaced returned _ }
 
     file.add(json.encode(saved))
-    hold.check()
+    workspace.check_not_replaced()
   })
 }
 

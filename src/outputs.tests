@@ -13,7 +13,7 @@ data Published is Json {
   items: Map<Text, Item>,
 }
 
-fn hold_here() -> Hold { Hold(".", io.stat(".")) }
+fn workspace_here() -> Workspace { Workspace(".", io.stat(".")) }
 
 fn expect_to_read_back(merged: Availability) {
   io.save_with("availability.json", add => add_availability(merged, add))
@@ -58,19 +58,19 @@ test "quotes and backslashes in names and ids read back from both files" {
 
   holdings = Holdings.of_pairs([(name, 1)])
   lists = LastGood.of_pairs([(name, GoodList { night: tonight(), holdings })])
-  save_last_good(hold_here(), Saved { lenders: lists })
-  expect load_last_good("out") == Saved { lenders: lists }
+  save_last_good(workspace_here(), Saved { lenders: lists })
+  expect load_last_good(workspace_here()) == Saved { lenders: lists }
 }
 
 test "any run reads back as it was saved" (saved: Saved) {
-  save_last_good(hold_here(), saved)
-  expect load_last_good("out") == saved
+  save_last_good(workspace_here(), saved)
+  expect load_last_good(workspace_here()) == saved
 }
 
 test "a file from before there were reruns has its lists, and no latest run" {
   io.make_folders("out")
   io.save("out/last-good.json", `{"lenders":{"ash":{"night":"2027-01-07","holdings":{"dune":2}}}}`)
-  saved = load_last_good("out")
+  saved = load_last_good(workspace_here())
   expect saved.lenders["ash"].holdings["dune"] == 2 and saved.latest_run is none
 }
 
@@ -80,5 +80,5 @@ test "a file that is JSON but has no lists is damaged, and isn't taken as empty"
     "out/last-good.json",
     each("", `{}`, `{"lenders":null}`, `{"lenders":{"ash":{"night":"2027-01-07"}}}`),
   )
-  expect load_last_good("out") fails error.Error { .. }
+  expect load_last_good(workspace_here()) fails error.Error { .. }
 }
