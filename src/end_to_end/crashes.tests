@@ -3,7 +3,7 @@ import io
 import server/scenarios {
   CommandResult, move_clock, power_loss, read_file, run_command, write_file,
 }
-import ./helpers { Modeled, expect_published, prints, published, two_lenders, with_gather }
+import ./helpers { expect_published, fresh, prints, published, stale, two_lenders, with_gather }
 
 with scenarios
 
@@ -33,18 +33,18 @@ test "whatever fails or is killed, the file is whole and no good list is lost" {
     is_fresh = published().contains(`"copies":8`)
     if published() != yesterdays_file {
       ash = if is_fresh {
-        Modeled { is_fresh, copies: [8, 7, 0, 0], age: 0 }
+        fresh("ash", [("dune", 8), ("emma", 7)])
       } else {
-        Modeled { copies: [2, 1, 0, 0], age: 1 }
+        stale("ash", [("dune", 2), ("emma", 1)], age: 1)
       }
 
       birch = if published().contains(`"birch": {"status":"fresh"`) {
-        Modeled { is_fresh: true, copies: [1, 0, 0, 0], age: 0 }
+        fresh("birch", [("dune", 1)])
       } else {
-        Modeled { copies: [1, 0, 0, 0], age: 1 }
+        stale("birch", [("dune", 1)], age: 1)
       }
 
-      expect_published([("ash", ash), ("birch", birch)], 3)
+      expect_published([ash, birch], threshold: 3)
     }
 
     // The new list may have been saved without being published, but not the other way round.
@@ -52,13 +52,13 @@ test "whatever fails or is killed, the file is whole and no good list is lost" {
     prints("ash", "", code: 1)
     expect run_command("network").exit_code == 1
     ash = if is_fresh or published().contains(`"copies":8`) {
-      Modeled { copies: [8, 7, 0, 0], age: 1 }
+      stale("ash", [("dune", 8), ("emma", 7)], age: 1)
     } else {
-      Modeled { copies: [2, 1, 0, 0], age: 2 }
+      stale("ash", [("dune", 2), ("emma", 1)], age: 2)
     }
 
-    birch = Modeled { is_fresh: true, copies: [1, 0, 0, 0], age: 0 }
-    expect_published([("ash", ash), ("birch", birch)], 3)
+    birch = fresh("birch", [("dune", 1)])
+    expect_published([ash, birch], threshold: 3)
   })
 }
 
@@ -99,13 +99,13 @@ test "whatever fails or is killed, a rerun publishes one run's lists with that r
     // The faults may have spoiled ash's converter too, but then it isn't for the earlier reason.
     expect not rerun.stdout.contains("ash: its converter exited with code 4")
     ash = if rerun.stdout.contains("\nash: ") {
-      Modeled { copies: [2, 1, 0, 0], age: 1 + nights_on }
+      stale("ash", [("dune", 2), ("emma", 1)], age: 1 + nights_on)
     } else {
-      Modeled { is_fresh: true, copies: [8, 7, 0, 0], age: 0 }
+      fresh("ash", [("dune", 8), ("emma", 7)])
     }
 
-    birch = Modeled { copies: [1, 0, 0, 0], age: nights_on }
-    expect_published([("ash", ash), ("cedar", Modeled {}), ("birch", birch)], 3)
+    birch = stale("birch", [("dune", 1)], age: nights_on)
+    expect_published([ash, stale("cedar", [], age: none), birch], threshold: 3)
     if left != old_file { expect published() == left }
   })
 }

@@ -2,7 +2,7 @@
 import exec { Script }
 import server/scenarios { CommandResult, move_clock, run_command, write_file }
 import ./helpers {
-  Modeled, configure, expect_published, expect_stale_report, prints, published, with_gather,
+  configure, expect_published, expect_stale_report, fresh, prints, published, stale, with_gather,
 }
 
 with scenarios
@@ -36,10 +36,10 @@ test "lists expire one after another, until their lenders are repaired" {
           It has had no good run yet, so it has no items.
         """,
     )
-    cedar = ("cedar", Modeled { is_fresh: true, copies: [2, 0, 0, 0], age: 0 })
-    elm = ("elm", Modeled {})
-    ash = ("ash", Modeled { copies: [1, 1, 0, 0], age: 7 })
-    expect_published([ash, ("birch", Modeled { age: 8 }), cedar, elm], 2)
+    cedar = fresh("cedar", [("dune", 2)])
+    elm = stale("elm", [], age: none)
+    ash = stale("ash", [("dune", 1), ("emma", 1)], age: 7)
+    expect_published([ash, stale("birch", [], age: 8), cedar, elm], threshold: 2)
 
     birch_and_elm = """
       birch: its converter exited with code 4.
@@ -57,7 +57,10 @@ test "lists expire one after another, until their lenders are repaired" {
         {birch_and_elm}
         """,
     )
-    expect_published([("ash", Modeled { age: 8 }), ("birch", Modeled { age: 9 }), cedar, elm], 2)
+    expect_published(
+      [stale("ash", [], age: 8), stale("birch", [], age: 9), cedar, elm],
+      threshold: 2,
+    )
 
     prints("ash", "dune\t1\nemma\t2\n")
     expect_stale_report(
@@ -121,7 +124,7 @@ test "without max_stale_nights, nothing expires" {
           Kept its list of 2025-02-28, 731 nights old.
         """,
     )
-    expect_published([("ash", Modeled { copies: [1, 0, 0, 0], age: 731 })], 2)
+    expect_published([stale("ash", [("dune", 1)], age: 731)], threshold: 2)
   })
 }
 
@@ -131,14 +134,18 @@ test "a rerun applies max_stale_nights as it is now, even to a lender that it do
     move_clock(72h)
     prints("ash", "", code: 3)
     _ = run_command("network")
-    birch = Modeled { is_fresh: true, copies: [1, 0, 0, 0], age: 0 }
+    birch = fresh("birch", [("dune", 1)])
     for (max_stale_nights, copies, line) in [
-      ("2", [0, 0, 0, 0], "Its list of 2027-01-07, 3 nights old, has expired, so it has no items."),
-      ("3", [2, 1, 0, 0], "Kept its list of 2027-01-07, 3 nights old."),
+      (
+        "2",
+        List<(Text, Int)>(),
+        "Its list of 2027-01-07, 3 nights old, has expired, so it has no items.",
+      ),
+      ("3", [("dune", 2), ("emma", 1)], "Kept its list of 2027-01-07, 3 nights old."),
     ] {
       configure(["ash", "birch"], max_stale_nights)
       expect run_command("network --only birch").stdout.ends_with("code 3.\n  {line}\n")
-      expect_published([("ash", Modeled { copies, age: 3 }), ("birch", birch)], 2)
+      expect_published([stale("ash", copies, age: 3), birch], threshold: 2)
     }
   })
 }
@@ -158,7 +165,7 @@ test "a lost export doesn't turn fresh by outlasting the list that holds it back
             If the drop is real, run again with --retry --accept and this lender's name.
           """,
       )
-      expect_published([("ash", Modeled { age })], 2)
+      expect_published([stale("ash", [], age: age)], threshold: 2)
     }
 
     expect run_command("network --night 2027-01-10 --retry --accept ash").exit_code == 0

@@ -5,7 +5,7 @@ import io
 import sim
 import server/scenarios { CommandResult, run_command, start_command, write_file }
 import ./helpers {
-  Modeled, expect_published, expect_refusal, prints, published, two_lenders, with_gather,
+  expect_published, expect_refusal, fresh, prints, published, stale, two_lenders, with_gather,
 }
 
 with scenarios
@@ -78,7 +78,7 @@ fn Swap.refusal(self) -> Text {
   "gather: \"{@path}\" was replaced during the run, so nothing was written there\n"
 }
 
-fn both_files(folder: Path) -> List<Text> {
+fn files_in_out(folder: Path) -> List<Text> {
   io.list_names("{folder}/out").map(name => io.read_text("{folder}/out/{name}"))
 }
 
@@ -94,15 +94,12 @@ test "whenever out/ is lost once the converters have started, the run ends as it
       "birch: its converter exited with code 3.\n  Kept its list of 2027-01-07, 1 night old.\n"
     expect ended
       == CommandResult { exit_code: 1, stdout: "Night of 2027-01-08: 1 fresh, 1 stale.\n{birch}" }
-    lists: List<(Text, Modeled)> = [
-      ("ash", Modeled { is_fresh: true, copies: [8, 7, 0, 0], age: 0 }),
-      ("birch", Modeled { copies: [1, 0, 0, 0], age: 1 }),
-    ]
-    expect_published(lists, 3)
+    lists = [fresh("ash", [("dune", 8), ("emma", 7)]), stale("birch", [("dune", 1)], age: 1)]
+    expect_published(lists, threshold: 3)
 
     // Both lists were saved, too.
     expect run_command("network --night 2027-01-08 --only birch").exit_code == 1
-    expect_published(lists, 3)
+    expect_published(lists, threshold: 3)
   })
 }
 
@@ -145,14 +142,14 @@ test "whenever the folder or out/ is replaced, a run overwrites no list that it 
     prints("zed", "ulysses\t1\n")
     prints("birch", "kim\t9\n")
     _ = run_command("other")
-    others = both_files("other")
+    others = files_in_out("other")
 
     prints("birch", "", code: 3)
     (ended, was_late) = run_with_meddling(_ => swap.happen()) else return
 
     if was_late or ended.exit_code != 1 {
       expect ended == CommandResult { exit_code: 2, stderr: swap.refusal() }
-      expect both_files("network") == others
+      expect files_in_out("network") == others
     } else {
       // It came so early that the run began from the other's lists, and from its config if it
       // could.
@@ -174,6 +171,6 @@ test "a run doesn't take an out/ that another is about to write for the first ti
     expect first.wait_for_exit(1s) is none
     swap.happen()
     expect first.wait_for_exit(15s) == 2 and first.stderr() == swap.refusal()
-    expect both_files("other").is_empty() and second.wait_for_exit(1m) == 0
+    expect files_in_out("other").is_empty() and second.wait_for_exit(1m) == 0
   })
 }

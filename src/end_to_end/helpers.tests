@@ -69,30 +69,37 @@ pub fn expect_refusal(arguments: Str, message: Str) {
   expect Exec.calls.size == starts and files.map(file => read_file(file)) == before
 }
 
-pub const titles: List<Text> = ["dune", "emma", `"Dune"`, `\u0064une\`]
+// What the availability file should say of a lender. `age` is none if it has no list, and negative
+// if that's from the future. `copies` has what is shown of each title.
+pub data Listing { name: Text, is_fresh: Bool, age: Int?, copies: Map<Text, Int> }
 
-// A lender's last good list. `age` is none until it has one, and negative if it's from the future.
-// `fell_to` has the lines that were reported, if the latest run left the lender held back.
-pub data Modeled {
-  is_fresh: Bool = false,
-  copies: [Int; 4] = [0; 4],
-  lines: Int = 0,
-  age: Int? = none,
-  fell_to: Int? = none,
+pub fn fresh(name: Text, copies: [(Text, Int)]) -> Listing {
+  Listing { name, is_fresh: true, age: 0, copies: Map.of_pairs(copies) }
 }
 
-pub fn Modeled.status(self) -> Str {
+pub fn stale(name: Text, copies: [(Text, Int)], age: Int?) -> Listing {
+  Listing { name, is_fresh: false, age, copies: Map.of_pairs(copies) }
+}
+
+fn Listing.status(self) -> Str {
   if @is_fresh { "fresh" } else { "stale" }
 }
 
-// `model` has each lender's name and list, in the config's order.
-pub fn expect_published(model: [(Text, Modeled)], threshold: Int) {
+fn Listing.copies_of(self, title: Text) -> Int { @copies.get(title) else 0 }
+
+pub fn published_night() -> Date {
+  Date.parse(json.parse(published()).at("night").text()) else panic("the night is a date")
+}
+
+// Expects the file to have just these lenders, and just their items. They are in the config's
+// order.
+pub fn expect_published(listings: [Listing], threshold: Int) {
   file = json.parse(published())
-  tonight = Date.parse(file.at("night").text()) else panic("the night is a date")
+  tonight = published_night()
   expect file.at("easy_to_borrow_copies").int() == threshold
-  expect file.at("lenders").entries().count() == model.size
-  for (name, lender) in model {
-    entry = file.at("lenders").at(name)
+  expect file.at("lenders").entries().count() == listings.size
+  for lender in listings {
+    entry = file.at("lenders").at(lender.name)
     last_good_night = lender.age.map(age => "{tonight.plus_days(-age) else panic("that's a date")}")
     expect entry.at("status").text() == lender.status()
     expect entry.at("last_good_night").opt_text() == last_good_night
@@ -100,24 +107,24 @@ pub fn expect_published(model: [(Text, Modeled)], threshold: Int) {
       == if lender.age is some(age) and age < 0 { none } else { lender.age }
   }
 
-  var items = 0
-  for t, title in titles {
-    offers = model
-      .filter(((_, lender)) => lender.copies[t] > 0)
-      .map(((name, lender)) => "{name} {lender.copies[t]} {lender.status()}")
-    if offers.is_empty() { continue }
-    items += 1
+  titles = Set.of(
+    listings.flat_map(lender => lender.copies.keys().filter(title => lender.copies[title] > 0))
+  )
+  expect file.at("items").entries().count() == titles.size
+  for title in titles {
     item = file.at("items").at(title)
-    fresh_copies = model.sum(((_, lender)) => if lender.is_fresh { lender.copies[t] } else { 0 })
-    expect item.at("copies").int() == model.sum(((_, lender)) => lender.copies[t])
+    holders = listings.filter(lender => lender.copies_of(title) > 0)
+    fresh_copies = holders.filter(lender => lender.is_fresh).sum(lender => lender.copies_of(title))
+    expect item.at("copies").int() == holders.sum(lender => lender.copies_of(title))
     expect item.at("fresh_copies").int() == fresh_copies
     expect item.at("easy_to_borrow").bool() == (fresh_copies >= threshold)
-    expect offers == item.at("lenders")
+
+    offers = item.at("lenders")
       .items()
       .map(
         offer => "{offer.at("lender").text()} {offer.at("copies").int()} {offer.at("status").text()}"
       )
+    expect offers
+      == holders.map(lender => "{lender.name} {lender.copies_of(title)} {lender.status()}")
   }
-
-  expect file.at("items").entries().count() == items
 }

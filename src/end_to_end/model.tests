@@ -3,7 +3,7 @@ import exec { Script }
 import json
 import time { Date }
 import server/scenarios { move_clock, run_command, write_file }
-import ./helpers { Modeled, expect_published, published, titles, with_gather }
+import ./helpers { Listing, expect_published, fresh, published_night, stale, with_gather }
 
 with scenarios
 
@@ -35,6 +35,7 @@ data Night {
 type Week = List<Night> where it.size <= 7
 
 const names: List<Text> = ["ash", "birch", `St "Elm" \ Annex`, "Érable"]
+const titles: List<Text> = ["dune", "emma", `"Dune"`, `\u0064une\`]
 
 // The positions in `names` of tonight's lenders, in the config's order.
 fn Night.lenders(self) -> List<Int> {
@@ -57,12 +58,18 @@ fn Night.command(self) -> Text {
   "network" + accepted.map(i => " --accept '{names[i]}'").join("")
 }
 
-fn Plan.script(self) -> Script {
-  var lines = ""
+// The title and the copies on each line that it prints before any fault.
+fn Plan.lines(self) -> List<(Text, Int)> {
+  var lines = List<(Text, Int)>()
   for t, title in reverse titles {
-    if @copies[t] is some(copies) { lines.add("{title}\t{copies}\n") }
+    if @copies[t] is some(copies) { lines.push((title, copies)) }
   }
 
+  lines
+}
+
+fn Plan.script(self) -> Script {
+  lines = @lines().map(((title, copies)) => "{title}\t{copies}\n").join("")
   fault = @fault else return Script { steps: [:stdout(lines)] }
   match fault {
     :crashes => Script { steps: [:stdout(lines), :stderr(lines)], code: 1 }
@@ -74,17 +81,27 @@ fn Plan.script(self) -> Script {
   }
 }
 
-fn Modeled.has_expired(self, night: Night) -> Bool {
+// What the model knows of a lender. `lines` is its last good list. `age` is none until it has one,
+// and negative if it's from the future. `fell_to` has the number of lines that was reported, if the
+// latest run left the lender held back.
+data Lender {
+  is_fresh: Bool = false,
+  lines: List<(Text, Int)> = [],
+  age: Int? = none,
+  fell_to: Int? = none,
+}
+
+fn Lender.has_expired(self, night: Night) -> Bool {
   not @is_fresh and @age is some(age) and night.max_stale_nights is some(most) and age > most
 }
 
-// The list as the availability file shows it.
-fn Modeled.shown(self, night: Night) -> Modeled {
-  if @has_expired(night) { Modeled { age: @age } } else { self }
+fn Lender.listing(self, name: Text, night: Night) -> Listing {
+  if @is_fresh { return fresh(name, @lines) }
+  stale(name, if @has_expired(night) { [] } else { @lines }, @age)
 }
 
 // What the report says of a stale lender's list.
-fn Modeled.list_line(self, night: Night, tonight: Date) -> Text {
+fn Lender.list_line(self, night: Night, tonight: Date) -> Text {
   age = @age else return "It has had no good run yet, so it has no items."
   date = tonight.plus_days(-age) else panic("that's a date")
   if age < 0 {
@@ -102,7 +119,7 @@ data Rerun { only: [Bool; 4], retry: Bool, names_night: Bool }
 // `latest` is the latest run's night, and `nights_since` is how far the clock has gone past that.
 // `entries` has what that run's report said of each lender, apart from the line on its list.
 data Model {
-  lists: [Modeled; 4] = [Modeled {}; 4],
+  lenders: List<Lender> = List.filled(4, Lender {}),
   entries: List<Text> = List.filled(4, not_run_entry),
   latest: Date? = none,
   nights_since: Int = 0,
@@ -132,7 +149,7 @@ fn Model.run(edit self, night: Night, rerun: Rerun?) {
     only = night.lenders().filter(i => asked.only[i])
     retry = asked.retry or only.is_empty()
     command += only.map(i => " --only '{names[i]}'").join("") + if retry { " --retry" } else { "" }
-    chosen.retain(i => asked.only[i] or night.accepts[i] or (retry and not @lists[i].is_fresh))
+    chosen.retain(i => asked.only[i] or night.accepts[i] or (retry and not @lenders[i].is_fresh))
     if asked.names_night and @latest is some(latest) {
       command += " --night {latest}"
       nights_on = 0
@@ -149,35 +166,35 @@ fn Model.run(edit self, night: Night, rerun: Rerun?) {
   @nights_since -= nights_on
   var drops = List<Text>()
   for i, plan in night.plans {
-    had = @lists[i]
-    lines = plan.copies.count(copies => copies is not none)
-    needs_half_of = if night.accepts[i] { had.fell_to else 0 } else { had.lines }
+    had = @lenders[i]
+    lines = plan.lines().size
+    needs_half_of = if night.accepts[i] { had.fell_to else 0 } else { had.lines.size }
     is_held_back = plan.fault is none and lines < needs_half_of - lines
     if is_held_back and chosen.has(i) {
-      drops.push("\n{names[i]}: its converter's line count fell from {had.lines} to {lines}.\n")
+      drops.push(
+        "\n{names[i]}: its converter's line count fell from {had.lines.size} to {lines}.\n"
+      )
     }
 
-    @lists[i] = if night.absent == i {
-      Modeled {}
+    @lenders[i] = if night.absent == i {
+      Lender {}
     } else if not chosen.has(i) {
       had
     } else if plan.fault is none and not is_held_back {
-      var copies = [0; 4]
-      for t, printed in plan.copies { copies[t] = printed else 0 }
-      Modeled { is_fresh: true, copies, lines, age: 0 }
+      Lender { is_fresh: true, lines: plan.lines(), age: 0 }
     } else {
       fell_to: Int? = if is_held_back { lines } else { none }
-      Modeled { ..had, is_fresh: false, age: had.age.map(age => age + nights_on), fell_to }
+      Lender { ..had, is_fresh: false, age: had.age.map(age => age + nights_on), fell_to }
     }
   }
 
-  model = night.lenders().map(i => (names[i], @lists[i].shown(night)))
-  fresh = model.count(((_, lender)) => lender.is_fresh)
+  model = night.lenders().map(i => @lenders[i].listing(names[i], night))
+  fresh_count = model.count(lender => lender.is_fresh)
   ended = run_command(command)
   expect Exec.calls[starts..].map(call => call[0]) == chosen.map(i => "convert-{i}")
-  expect ended.exit_code == if fresh == model.size { 0 } else { 1 }
+  expect ended.exit_code == if fresh_count == model.size { 0 } else { 1 }
   expect_published(model, night.threshold)
-  tonight = Date.parse(json.parse(published()).at("night").text()) else panic("the night is a date")
+  tonight = published_night()
   @latest = tonight
 
   second_line = if rerun is none {
@@ -188,7 +205,9 @@ fn Model.run(edit self, night: Night, rerun: Rerun?) {
     "Ran only: {chosen.map(i => names[i]).join(", ")}.\n"
   }
 
-  expect ended.stdout.contains(": {fresh} fresh, {model.size - fresh} stale.\n{second_line}")
+  expect ended.stdout.contains(
+    ": {fresh_count} fresh, {model.size - fresh_count} stale.\n{second_line}"
+  )
   expect ended.stdout.contains("\nRan ") == (rerun is not none)
   expect drops.all(drop => ended.stdout.contains(drop))
   left_held_back =
@@ -196,11 +215,11 @@ fn Model.run(edit self, night: Night, rerun: Rerun?) {
   expect ended.stdout.count("If the drop is real") == drops.size + left_held_back
   for i in night.lenders() {
     entry = entry_in(ended.stdout, names[i])
-    expect entry.is_empty() == @lists[i].is_fresh
+    expect entry.is_empty() == @lenders[i].is_fresh
 
     // The line on its list follows tonight's config, even if the lender wasn't chosen.
-    list_line = "\n  {@lists[i].list_line(night, tonight)}"
-    expect entry.count(list_line) == if @lists[i].is_fresh { 0 } else { 1 }
+    list_line = "\n  {@lenders[i].list_line(night, tonight)}"
+    expect entry.count(list_line) == if @lenders[i].is_fresh { 0 } else { 1 }
     rest = entry.replace(list_line, "")
     if chosen.has(i) { @entries[i] = rest } else { expect rest == @entries[i] }
   }

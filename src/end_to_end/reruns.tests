@@ -2,7 +2,7 @@
 import exec { Script }
 import server/scenarios { CommandResult, move_clock, run_command, write_file }
 import ./helpers {
-  Modeled, configure, expect_published, expect_refusal, expect_stale_report, prints, published,
+  configure, expect_published, expect_refusal, expect_stale_report, fresh, prints, published,
   two_lenders, with_gather,
 }
 
@@ -125,7 +125,7 @@ test "a retry with nobody to run still publishes, by the config as it is now" {
     expect run_command("network --retry")
       == CommandResult { stdout: "Night of 2027-01-07: 1 fresh, 0 stale.\nRan no converters.\n" }
     expect Exec.calls.size == 2
-    expect_published([("ash", Modeled { is_fresh: true, copies: [2, 1, 0, 0], age: 0 })], 2)
+    expect_published([fresh("ash", [("dune", 2), ("emma", 1)])], threshold: 2)
 
     // Birch went with its list, so it comes back as a new lender.
     write_file("network/lenders.json", two_lenders)
