@@ -53,6 +53,12 @@ fn Night.config(self) -> Text {
     """
 }
 
+fn Night.set_up(self) {
+  move_clock(24h * @nights_passed)
+  write_file("network/lenders.json", @config())
+  for i, plan in @plans { Exec.register("convert-{i}", plan.script()) }
+}
+
 fn Night.command(self) -> Text {
   accepted = @lenders().filter(i => @accepts[i])
   "network" + accepted.map(i => " --accept '{names[i]}'").join("")
@@ -91,6 +97,17 @@ data Lender {
   fell_to: Int? = none,
 }
 
+// The lender after its converter has run, `nights_on` nights after the latest run.
+fn Lender.after(self, plan: Plan, is_accepted: Bool, nights_on: Int) -> Lender {
+  lines = plan.lines()
+  needs_half_of = if is_accepted { @fell_to else 0 } else { @lines.size }
+  is_held_back = plan.fault is none and lines.size < needs_half_of - lines.size
+  if plan.fault is none and not is_held_back { return Lender { is_fresh: true, lines, age: 0 } }
+
+  fell_to: Int? = if is_held_back { lines.size } else { none }
+  Lender { ..self, is_fresh: false, age: @age.map(age => age + nights_on), fell_to }
+}
+
 fn Lender.has_expired(self, night: Night) -> Bool {
   not @is_fresh and @age is some(age) and night.max_stale_nights is some(most) and age > most
 }
@@ -116,6 +133,18 @@ fn Lender.list_line(self, night: Night, tonight: Date) -> Text {
 // The options that make a run a rerun. With `names_night`, it gives the latest run's by --night.
 data Rerun { only: [Bool; 4], retry: Bool, names_night: Bool }
 
+fn Rerun.named(self, night: Night) -> List<Int> { night.lenders().filter(i => @only[i]) }
+
+// If it names nobody, it takes --retry to make it a rerun.
+fn Rerun.retries(self, night: Night) -> Bool { @retry or @named(night).is_empty() }
+
+fn Rerun.options(self, night: Night, latest: Date?) -> Text {
+  var options = @named(night).map(i => " --only '{names[i]}'").join("")
+  if @retries(night) { options += " --retry" }
+  if @names_night and latest is some(date) { options += " --night {date}" }
+  options
+}
+
 // `latest` is the latest run's night, and `nights_since` is how far the clock has gone past that.
 // `entries` has what that run's report said of each lender, apart from the line on its list.
 data Model {
@@ -127,94 +156,67 @@ data Model {
 
 const not_run_entry = "its converter hasn't been run yet."
 
+// Moves the model's lenders on by one run, and returns those that it chooses. Returns none if the
+// run has to be refused.
+fn Model.predict(edit self, night: Night, rerun: Rerun?) -> List<Int>? {
+  @nights_since += night.nights_passed
+  var chosen = night.lenders(), nights_on = @nights_since
+  if rerun is some(asked) {
+    if asked.names_night { nights_on = 0 }
+    if @latest is none or nights_on != 0 { return none }
+    retries = asked.retries(night)
+    chosen.retain(i => asked.only[i] or night.accepts[i] or (retries and not @lenders[i].is_fresh))
+  }
+
+  @nights_since -= nights_on
+  for i in chosen {
+    @lenders[i] = @lenders[i].after(night.plans[i], night.accepts[i], nights_on)
+  }
+
+  if night.absent is some(i) { @lenders[i] = Lender {} }
+  chosen
+}
+
+// Expects the report's count of the lenders, and a rerun's line on those that it ran.
+fn Model.expect_summary(self, report: Str, night: Night, ran_only: List<Int>?) {
+  second_line = match ran_only {
+    none => ""
+    some(chosen) if chosen.is_empty() => "Ran no converters.\n"
+    some(chosen) => "Ran only: {chosen.map(i => names[i]).join(", ")}.\n"
+  }
+
+  stale_count = night.lenders().count(i => not @lenders[i].is_fresh)
+  fresh_count = night.lenders().size - stale_count
+  expect report.contains(": {fresh_count} fresh, {stale_count} stale.\n{second_line}")
+  expect report.contains("\nRan ") == (ran_only is not none)
+}
+
+fn Model.expect_drops(self, report: Str, night: Night) {
+  var drops = 0
+  for i in night.lenders() {
+    lines = @lenders[i].fell_to else continue
+    had = @lenders[i].lines.size
+    expect report.contains("\n{names[i]}: its converter's line count fell from {had} to {lines}.\n")
+    drops += 1
+  }
+
+  expect report.count("If the drop is real") == drops
+}
+
 // Returns the rest of a lender's line in the report, and the indented lines below it.
 fn entry_in(report: Str, name: Str) -> Text {
   (_, some(rest)) = report.cut_text("\n{name}: ") else return ""
   lines = rest.lines()
-  lines[..1 + (lines[1..].find_where(line => not line.starts_with("  ")) else lines.size - 1)].join(
-    "\n"
-  )
+  indented = lines[1..].find_where(line => not line.starts_with("  ")) else lines.size - 1
+  lines[..1 + indented].join("\n")
 }
 
-// Runs the command, and expects it to do as the model does.
-fn Model.run(edit self, night: Night, rerun: Rerun?) {
-  move_clock(24h * night.nights_passed)
-  @nights_since += night.nights_passed
-  write_file("network/lenders.json", night.config())
-  for i, plan in night.plans { Exec.register("convert-{i}", plan.script()) }
-
-  var command = night.command(), chosen = night.lenders(), nights_on = @nights_since
-  starts = Exec.calls.size
-  if rerun is some(asked) {
-    only = night.lenders().filter(i => asked.only[i])
-    retry = asked.retry or only.is_empty()
-    command += only.map(i => " --only '{names[i]}'").join("") + if retry { " --retry" } else { "" }
-    chosen.retain(i => asked.only[i] or night.accepts[i] or (retry and not @lenders[i].is_fresh))
-    if asked.names_night and @latest is some(latest) {
-      command += " --night {latest}"
-      nights_on = 0
-    }
-
-    if @latest is none or nights_on != 0 {
-      refused = run_command(command)
-      expect refused.exit_code == 2 and refused.stderr.contains("full run")
-      expect Exec.calls.size == starts
-      return
-    }
-  }
-
-  @nights_since -= nights_on
-  var drops = List<Text>()
-  for i, plan in night.plans {
-    had = @lenders[i]
-    lines = plan.lines().size
-    needs_half_of = if night.accepts[i] { had.fell_to else 0 } else { had.lines.size }
-    is_held_back = plan.fault is none and lines < needs_half_of - lines
-    if is_held_back and chosen.has(i) {
-      drops.push(
-        "\n{names[i]}: its converter's line count fell from {had.lines.size} to {lines}.\n"
-      )
-    }
-
-    @lenders[i] = if night.absent == i {
-      Lender {}
-    } else if not chosen.has(i) {
-      had
-    } else if plan.fault is none and not is_held_back {
-      Lender { is_fresh: true, lines: plan.lines(), age: 0 }
-    } else {
-      fell_to: Int? = if is_held_back { lines } else { none }
-      Lender { ..had, is_fresh: false, age: had.age.map(age => age + nights_on), fell_to }
-    }
-  }
-
-  model = night.lenders().map(i => @lenders[i].listing(names[i], night))
-  fresh_count = model.count(lender => lender.is_fresh)
-  ended = run_command(command)
-  expect Exec.calls[starts..].map(call => call[0]) == chosen.map(i => "convert-{i}")
-  expect ended.exit_code == if fresh_count == model.size { 0 } else { 1 }
-  expect_published(model, night.threshold)
+// Expects an entry for each stale lender, which is as before unless the lender was chosen. Keeps
+// the new ones for the next run.
+fn Model.expect_entries(edit self, report: Str, night: Night, chosen: [Int]) {
   tonight = published_night()
-  @latest = tonight
-
-  second_line = if rerun is none {
-    ""
-  } else if chosen.is_empty() {
-    "Ran no converters.\n"
-  } else {
-    "Ran only: {chosen.map(i => names[i]).join(", ")}.\n"
-  }
-
-  expect ended.stdout.contains(
-    ": {fresh_count} fresh, {model.size - fresh_count} stale.\n{second_line}"
-  )
-  expect ended.stdout.contains("\nRan ") == (rerun is not none)
-  expect drops.all(drop => ended.stdout.contains(drop))
-  left_held_back =
-    night.lenders().count(i => not chosen.has(i) and @entries[i].contains("If the drop is real"))
-  expect ended.stdout.count("If the drop is real") == drops.size + left_held_back
   for i in night.lenders() {
-    entry = entry_in(ended.stdout, names[i])
+    entry = entry_in(report, names[i])
     expect entry.is_empty() == @lenders[i].is_fresh
 
     // The line on its list follows tonight's config, even if the lender wasn't chosen.
@@ -225,6 +227,30 @@ fn Model.run(edit self, night: Night, rerun: Rerun?) {
   }
 
   if night.absent is some(i) { @entries[i] = not_run_entry }
+}
+
+// Runs the command, and expects it to do as the model predicts.
+fn Model.run(edit self, night: Night, rerun: Rerun?) {
+  night.set_up()
+  command = night.command() + (rerun.map(asked => asked.options(night, @latest)) else "")
+  prediction = @predict(night, rerun)
+
+  starts = Exec.calls.size
+  ended = run_command(command)
+  chosen = prediction else {
+    expect ended.exit_code == 2 and ended.stderr.contains("full run")
+    expect Exec.calls.size == starts
+    return
+  }
+
+  listings = night.lenders().map(i => @lenders[i].listing(names[i], night))
+  expect Exec.calls[starts..].map(call => call[0]) == chosen.map(i => "convert-{i}")
+  expect ended.exit_code == if listings.all(lender => lender.is_fresh) { 0 } else { 1 }
+  expect_published(listings, night.threshold)
+  @expect_summary(ended.stdout, night, ran_only: if rerun is none { none } else { chosen })
+  @expect_drops(ended.stdout, night)
+  @expect_entries(ended.stdout, night, chosen)
+  @latest = published_night()
 }
 
 // A night on which every converter prints this many lines.
