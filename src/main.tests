@@ -2,7 +2,7 @@
 // end_to_end/, by topic.
 import exec { Script }
 import server/scenarios { CommandResult, read_file, run_command, start_command, write_file }
-import ./end_to_end/helpers { configure, expect_stale_report, published, two_lenders, with_gather }
+import ./end_to_end/helpers { configure, expect_stale_report, published, with_gather }
 
 with scenarios
 
@@ -10,7 +10,7 @@ test "fresh lists are merged into one sorted file" {
   with_gather(() => {
     expect run_command("network")
       == CommandResult { stdout: "Night of 2027-01-07: 2 fresh, 0 stale.\n" }
-    expect Exec.calls == [["ash"], ["birch", "--all"]]
+    expect Exec.calls == [["ash", "ash.mrc"], ["birch", "birch.mrc"]]
     expect published().trim_end() == `
       {
       "night": "2027-01-07",
@@ -104,8 +104,9 @@ test "a limit on processes doesn't make a healthy lender stale" {
 
 test "a bad config or command line runs nothing" {
   with_gather(() => {
-    write_file("twice/lenders.json", two_lenders.replace(`"birch":`, `"ash":`))
-    write_file("typo/lenders.json", two_lenders.replace("timeout_seconds", "timeout_second"))
+    configure(["ash", "ash"], folder: "twice")
+    config = read_file("network/lenders.json") else panic("there's a config")
+    write_file("typo/lenders.json", config.replace("timeout_seconds", "timeout_second"))
     ended = run_command(each("twice", "typo", "missing", ""))
     expect ended.exit_code == 2 and not ended.stderr.is_empty()
     expect Exec.calls.is_empty()

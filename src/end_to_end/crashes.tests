@@ -1,9 +1,7 @@
 // Runs that are killed, or whose files can't be written.
 import io
-import server/scenarios {
-  CommandResult, move_clock, power_loss, read_file, run_command, write_file,
-}
-import ./helpers { expect_published, fresh, prints, published, stale, two_lenders, with_gather }
+import server/scenarios { CommandResult, move_clock, power_loss, read_file, run_command }
+import ./helpers { configure, expect_published, fresh, prints, published, stale, with_gather }
 
 with scenarios
 
@@ -66,10 +64,7 @@ test "whatever fails or is killed, a rerun publishes one run's lists with that r
   with_gather(() => {
     // Cedar is stale throughout, and is there for the last rerun to choose.
     prints("cedar", "", code: 1)
-    write_file(
-      "network/lenders.json",
-      two_lenders.replace(`"birch":`, `"cedar": {"command": ["cedar"]}, "birch":`),
-    )
+    configure(["ash", "cedar", "birch"])
     _ = run_command("network")
     move_clock(24h)
     prints("ash", "", code: 4)

@@ -140,18 +140,7 @@ test "accepting a drop doesn't let in a list under half of what was reported" {
 
 test "a drop is judged against the saved list, whatever its night and its copies" {
   with_gather(() => {
-    write_file(
-      "network/lenders.json",
-      `
-        {
-          "easy_to_borrow_copies": 2, "timeout_seconds": 5, "max_output_bytes": 10000,
-          "lenders": {
-            "ash": {"command": ["ash"]}, "birch": {"command": ["birch"]},
-            "cedar": {"command": ["cedar"]}, "elm": {"command": ["elm"]}
-          }
-        }
-        `,
-    )
+    configure(["ash", "birch", "cedar", "elm"])
     write_file(
       "network/out/last-good.json",
       `

@@ -9,7 +9,7 @@ with scenarios
 
 test "lists expire one after another, until their lenders are repaired" {
   with_gather(() => {
-    configure(["ash", "birch", "cedar", "elm"], "7")
+    configure(["ash", "birch", "cedar", "elm"], threshold: 2, max_stale_nights: "7")
     write_file(
       "network/out/last-good.json",
       `
@@ -77,7 +77,7 @@ test "lists expire one after another, until their lenders are repaired" {
 
 test "with a max_stale_nights of 0, only a list of tonight or later is still shown" {
   with_gather(() => {
-    configure(["ash", "birch", "elm"], "0")
+    configure(["ash", "birch", "elm"], threshold: 2, max_stale_nights: "0")
     write_file(
       "network/out/last-good.json",
       `
@@ -110,7 +110,7 @@ test "with a max_stale_nights of 0, only a list of tonight or later is still sho
 
 test "without max_stale_nights, nothing expires" {
   with_gather(() => {
-    configure(["ash"], each(none, "null"))
+    configure(["ash"], threshold: 2, max_stale_nights: each(none, "null"))
     write_file(
       "network/out/last-good.json",
       `{"lenders": {"ash": {"night": "2025-02-28", "holdings": {"dune": 1}}}}`,
@@ -143,7 +143,7 @@ test "a rerun applies max_stale_nights as it is now, even to a lender that it do
       ),
       ("3", [("dune", 2), ("emma", 1)], "Kept its list of 2027-01-07, 3 nights old."),
     ] {
-      configure(["ash", "birch"], max_stale_nights)
+      configure(["ash", "birch"], threshold: 2, max_stale_nights: max_stale_nights)
       expect run_command("network --only birch").stdout.ends_with("code 3.\n  {line}\n")
       expect_published([stale("ash", copies, age: 3), birch], threshold: 2)
     }
@@ -152,7 +152,7 @@ test "a rerun applies max_stale_nights as it is now, even to a lender that it do
 
 test "a lost export doesn't turn fresh by outlasting the list that holds it back" {
   with_gather(() => {
-    configure(["ash"], "1")
+    configure(["ash"], threshold: 2, max_stale_nights: "1")
     _ = run_command("network")
     prints("ash", "")
     for (night, age) in [("2027-01-09", 2), ("2027-01-10", 3)] {
@@ -174,7 +174,7 @@ test "a lost export doesn't turn fresh by outlasting the list that holds it back
 
 test "a max_stale_nights that isn't a whole number, 0 or more, runs nothing" {
   with_gather(() => {
-    configure(["ash"], each("-1", "1.5", "-0.5", `"7"`, "true"))
+    configure(["ash"], max_stale_nights: each("-1", "1.5", "-0.5", `"7"`, "true"))
     ended = run_command("network --night 2027-03-01")
     expect ended.exit_code == 2 and ended.stdout.is_empty()
     expect ended.stderr.contains("max_stale_nights") and Exec.calls.is_empty()

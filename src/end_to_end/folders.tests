@@ -3,9 +3,9 @@ import exec { Script }
 import file_details
 import io
 import sim
-import server/scenarios { CommandResult, run_command, start_command, write_file }
+import server/scenarios { CommandResult, run_command, start_command }
 import ./helpers {
-  expect_published, expect_refusal, fresh, prints, published, stale, two_lenders, with_gather,
+  configure, expect_published, expect_refusal, fresh, prints, published, stale, with_gather,
 }
 
 with scenarios
@@ -138,7 +138,7 @@ test "whenever the folder or out/ is replaced, a run overwrites no list that it 
   swap = each(Swap.all)
   with_gather(() => {
     _ = run_command("network")
-    write_file("other/lenders.json", two_lenders.replace("ash", "zed"))
+    configure(["zed", "birch"], folder: "other")
     prints("zed", "ulysses\t1\n")
     prints("birch", "kim\t9\n")
     _ = run_command("other")
@@ -163,7 +163,7 @@ test "whenever the folder or out/ is replaced, a run overwrites no list that it 
 test "a run doesn't take an out/ that another is about to write for the first time" {
   swap = each(Swap.folder_linked, Swap.out_linked)
   with_gather(() => {
-    write_file("other/lenders.json", two_lenders.replace("ash", "zed"))
+    configure(["zed", "birch"], folder: "other")
     Exec.register("ash", Script { steps: [:sleep(10s)] })
     Exec.register("zed", Script { steps: [:sleep(30s)] })
     first = start_command("network")

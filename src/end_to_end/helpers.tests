@@ -8,44 +8,43 @@ import ../main
 
 with scenarios
 
-pub const two_lenders = `
-  {
-    "easy_to_borrow_copies": 3, "timeout_seconds": 60, "max_output_bytes": 1000,
-    "lenders": {"ash": {"command": ["ash"]}, "birch": {"command": ["birch", "--all"]}}
-  }
-  `
-
-// Runs a scene that begins at 23:00 UTC on 7 January 2027.
+// Runs a scene that begins at 23:00 UTC on 7 January 2027, with two healthy lenders.
 pub fn with_gather(scene: fn()) { with_gather_under([], scene) }
 
 pub fn with_gather_under(environment: [Str], scene: fn()) {
-  scenarios.run(
-    main.main,
-    autostart: false,
-    settings: environment,
-    files: [("network/lenders.json", two_lenders)],
-    () => {
-      move_clock(Moment.from_seconds(1_799_362_800) - Clock.now())
-      prints("ash", "emma\t1\ndune\t2\n")
-      prints("birch", "dune\t1\n")
-      scene()
-    },
-  )
+  scenarios.run(main.main, autostart: false, settings: environment, () => {
+    move_clock(Moment.from_seconds(1_799_362_800) - Clock.now())
+    configure(["ash", "birch"])
+    prints("ash", "emma\t1\ndune\t2\n")
+    prints("birch", "dune\t1\n")
+    scene()
+  })
 }
 
-// Writes a config in which each lender's program has the lender's name.
-pub fn configure(lender_names: [Text], max_stale_nights: Str? = none) {
-  expiry = max_stale_nights.map(value => "\"max_stale_nights\": {value}, ") else ""
-  entries = lender_names.map(name => "\"{name}\": \{\"command\": [\"{name}\"]}")
-  write_file(
-    "network/lenders.json",
-    `{"easy_to_borrow_copies": 2, "timeout_seconds": 5, "max_output_bytes": 10000, `
-      + expiry
-      + `"lenders": {`
-      + entries.join(", ")
-      + "}}",
-  )
+// Writes a config with these lenders. `max_stale_nights` is JSON, so that it can be a wrong value.
+pub fn configure(
+  lenders: [Text],
+  threshold: Int = 3,
+  timeout_seconds: Int = 60,
+  max_running: Int? = none,
+  max_stale_nights: Text? = none,
+  folder: Str = "network",
+  command: fn(Str) -> List<Text> = usual_command,
+) {
+  entries = lenders.map(name => "{json.quote(name)}: \{\"command\": {json.encode(command(name))}}")
+  var members: List<Text> = [
+    "\"easy_to_borrow_copies\": {threshold}",
+    "\"timeout_seconds\": {timeout_seconds}",
+    "\"max_output_bytes\": 1000",
+    "\"lenders\": \{{entries.join(", ")}}",
+  ]
+  if max_running is some(most) { members.push("\"max_running\": {most}") }
+  if max_stale_nights is some(most) { members.push("\"max_stale_nights\": {most}") }
+  write_file("{folder}/lenders.json", "\{{members.join(", ")}}")
 }
+
+// A lender's program has the lender's name.
+pub fn usual_command(lender: Str) -> List<Text> { [lender, "{lender}.mrc"] }
 
 pub fn prints(lender: Str, output: Str, code: Int = 0) {
   Exec.register(lender, Script { steps: [:stdout(output)], code })

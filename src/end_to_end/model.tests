@@ -1,9 +1,10 @@
 // Compares the program with a model that is written from the spec, and shares no code with it.
 import exec { Script }
-import json
 import time { Date }
-import server/scenarios { move_clock, run_command, write_file }
-import ./helpers { Listing, expect_published, fresh, published_night, stale, with_gather }
+import server/scenarios { move_clock, run_command }
+import ./helpers {
+  Listing, configure, expect_published, fresh, published_night, stale, with_gather,
+}
 
 with scenarios
 
@@ -42,21 +43,18 @@ fn Night.lenders(self) -> List<Int> {
   List.filled_by(names.size, i => (@first + i) % names.size).filter(i => @absent != i)
 }
 
-fn Night.config(self) -> Text {
-  entries = @lenders().map(i => "{json.quote(names[i])}: \{\"command\": [\"convert-{i}\"]}")
-  expiry = @max_stale_nights.map(most => "\"max_stale_nights\": {most},") else ""
-  """
-    \{
-      "easy_to_borrow_copies": {@threshold}, "timeout_seconds": 60, "max_output_bytes": 1000,
-      "max_running": {@max_running}, {expiry} "lenders": \{{entries.join(", ")}}
-    }
-    """
-}
+fn program_of(name: Str) -> Text { "convert-{names.find(name) else panic("that's a lender")}" }
 
 fn Night.set_up(self) {
   move_clock(24h * @nights_passed)
-  write_file("network/lenders.json", @config())
-  for i, plan in @plans { Exec.register("convert-{i}", plan.script()) }
+  configure(
+    @lenders().map(i => names[i]),
+    threshold: @threshold,
+    max_running: @max_running,
+    max_stale_nights: @max_stale_nights.map(most => "{most}"),
+    command: name => [program_of(name)],
+  )
+  for i, plan in @plans { Exec.register(program_of(names[i]), plan.script()) }
 }
 
 fn Night.command(self) -> Text {
@@ -244,7 +242,7 @@ fn Model.run(edit self, night: Night, rerun: Rerun?) {
   }
 
   listings = night.lenders().map(i => @lenders[i].listing(names[i], night))
-  expect Exec.calls[starts..].map(call => call[0]) == chosen.map(i => "convert-{i}")
+  expect Exec.calls[starts..].map(call => call[0]) == chosen.map(i => program_of(names[i]))
   expect ended.exit_code == if listings.all(lender => lender.is_fresh) { 0 } else { 1 }
   expect_published(listings, night.threshold)
   @expect_summary(ended.stdout, night, ran_only: if rerun is none { none } else { chosen })

@@ -3,7 +3,7 @@ import exec { Script }
 import server/scenarios { CommandResult, move_clock, run_command, write_file }
 import ./helpers {
   configure, expect_published, expect_refusal, expect_stale_report, fresh, prints, published,
-  two_lenders, with_gather,
+  with_gather,
 }
 
 with scenarios
@@ -95,7 +95,7 @@ test "repairing one lender doesn't cost another whose export has gone" {
     prints("birch", "", code: 4)
     expect run_command("network --only ash")
       == CommandResult { stdout: "Night of 2027-01-07: 2 fresh, 0 stale.\nRan only: ash.\n" }
-    expect Exec.calls[2..] == [["ash"]]
+    expect Exec.calls[2..] == [["ash", "ash.mrc"]]
     expect published().contains(`"dune": {"copies":3,"fresh_copies":3,"easy_to_borrow":true`)
   })
 }
@@ -120,15 +120,14 @@ test "a retry runs the stale lenders, and an accepted one even if it's fresh" {
 test "a retry with nobody to run still publishes, by the config as it is now" {
   with_gather(() => {
     _ = run_command("network")
-    without_birch = two_lenders.replace(`, "birch": {"command": ["birch", "--all"]}`, "")
-    write_file("network/lenders.json", without_birch.replace(": 3,", ": 2,"))
+    configure(["ash"], threshold: 2)
     expect run_command("network --retry")
       == CommandResult { stdout: "Night of 2027-01-07: 1 fresh, 0 stale.\nRan no converters.\n" }
     expect Exec.calls.size == 2
     expect_published([fresh("ash", [("dune", 2), ("emma", 1)])], threshold: 2)
 
     // Birch went with its list, so it comes back as a new lender.
-    write_file("network/lenders.json", two_lenders)
+    configure(["ash", "birch"])
     expect run_command("network --only ash").stdout.ends_with(
       "birch: its converter hasn't been run yet.\n  It has had no good run yet, so it has no items.\n"
     )
@@ -141,7 +140,7 @@ test "each chosen lender is run once, in the config's order" {
     _ = run_command("network")
     options = each("--only birch --only ash --only birch", "--only birch --accept ash")
     expect run_command("network {options}").stdout.ends_with("\nRan only: ash, birch.\n")
-    expect Exec.calls[2..] == [["ash"], ["birch", "--all"]]
+    expect Exec.calls[2..] == [["ash", "ash.mrc"], ["birch", "birch.mrc"]]
   })
 }
 
@@ -165,7 +164,7 @@ test "a stale lender that isn't chosen is reported as before, whatever its new s
     file = published()
 
     prints("birch", "dune\t1\nemma\t1\nkim\t1\n")
-    write_file("network/lenders.json", two_lenders.replace("60", "7").replace("--all", "--new"))
+    configure(["ash", "birch"], timeout_seconds: 7, command: name => [name, "--new"])
     for _ in 0..2 {
       expect run_command("network --only ash")
         == CommandResult { exit_code: 1, stdout: "{summary}\nRan only: ash.\n{details}" }
