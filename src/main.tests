@@ -2,7 +2,9 @@
 // end_to_end/, by topic.
 import exec { Script }
 import server/scenarios { CommandResult, read_file, run_command, start_command, write_file }
-import ./end_to_end/helpers { configure, expect_stale_report, published, with_gather }
+import ./end_to_end/helpers {
+  configure, expect_refusal_about, expect_stale_report, published, with_gather,
+}
 
 with scenarios
 
@@ -107,19 +109,20 @@ test "a bad config or command line runs nothing" {
     configure(["ash", "ash"], folder: "twice")
     config = read_file("network/lenders.json") else panic("there's a config")
     write_file("typo/lenders.json", config.replace("timeout_seconds", "timeout_second"))
-    ended = run_command(each("twice", "typo", "missing", ""))
-    expect ended.exit_code == 2 and not ended.stderr.is_empty()
-    expect Exec.calls.is_empty()
+    (folder, words) = each(
+      ("twice", "appears twice"),
+      ("typo", "timeout_second"),
+      ("missing", "lenders.json"),
+      ("", "FOLDER"),
+    )
+    expect_refusal_about(folder, words)
   })
 }
 
 test "damaged last good lists stop the run, and are left as they are" {
   with_gather(() => {
     _ = run_command("network")
-    before = published()
     write_file("network/out/last-good.json", "\{")
-    ended = run_command("network")
-    expect ended.exit_code == 2 and ended.stderr.contains(`last-good.json" is damaged`)
-    expect read_file("network/out/last-good.json") == "\{" and published() == before
+    expect_refusal_about("network", `last-good.json" is damaged`)
   })
 }

@@ -1,7 +1,7 @@
 // Which night it is, and how old a list is.
 import json
 import server/scenarios { move_clock, run_command }
-import ./helpers { prints, published, with_gather, with_gather_under }
+import ./helpers { expect_refusal_about, prints, published, with_gather, with_gather_under }
 
 with scenarios
 
@@ -44,11 +44,7 @@ test "the night changes at noon in the local time zone" {
 }
 
 test "an unknown time zone runs nothing, and isn't taken as UTC" {
-  with_gather_under(["TZ=Nowhere/Land"], () => {
-    ended = run_command("network")
-    expect ended.exit_code == 2 and ended.stderr.contains("no such time zone")
-    expect Exec.calls.is_empty()
-  })
+  with_gather_under(["TZ=Nowhere/Land"], () => expect_refusal_about("network", "no such time zone"))
 }
 
 test "a named night is tonight, whatever the clock and the time zone say" {
@@ -94,8 +90,6 @@ test "a night that isn't a real date as YYYY-MM-DD runs nothing" {
     "",
   )
   with_gather(() => {
-    ended = run_command("network --night '{night}'" + each("", " --night 2027-01-07"))
-    expect ended.exit_code == 2 and ended.stdout.is_empty() and ended.stderr.contains("--night")
-    expect Exec.calls.is_empty()
+    expect_refusal_about("network --night '{night}'" + each("", " --night 2027-01-07"), "--night")
   })
 }

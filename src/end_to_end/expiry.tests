@@ -2,7 +2,8 @@
 import exec { Script }
 import server/scenarios { CommandResult, move_clock, run_command, write_file }
 import ./helpers {
-  configure, expect_published, expect_stale_report, fresh, prints, published, stale, with_gather,
+  configure, expect_published, expect_refusal_about, expect_stale_report, fresh, prints, published,
+  stale, with_gather,
 }
 
 with scenarios
@@ -175,8 +176,6 @@ test "a lost export doesn't turn fresh by outlasting the list that holds it back
 test "a max_stale_nights that isn't a whole number, 0 or more, runs nothing" {
   with_gather(() => {
     configure(["ash"], max_stale_nights: each("-1", "1.5", "-0.5", `"7"`, "true"))
-    ended = run_command("network --night 2027-03-01")
-    expect ended.exit_code == 2 and ended.stdout.is_empty()
-    expect ended.stderr.contains("max_stale_nights") and Exec.calls.is_empty()
+    expect_refusal_about("network --night 2027-03-01", "max_stale_nights")
   })
 }

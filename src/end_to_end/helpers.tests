@@ -59,13 +59,24 @@ pub fn expect_stale_report(arguments: Str, report: Str) {
   expect run_command(arguments) == CommandResult { exit_code: 1, stdout: "{report}\n" }
 }
 
-// Expects a run to stop with this message, having started nothing and changed neither file.
+// Expects a run to stop with just this message, having started nothing and changed neither file.
 pub fn expect_refusal(arguments: Str, message: Str) {
+  expect refusal_of(arguments) == "gather: {message}\n"
+}
+
+// The same, where only some words of the message matter, as when a library wrote the rest.
+pub fn expect_refusal_about(arguments: Str, words: Str) {
+  expect refusal_of(arguments).contains(words)
+}
+
+fn refusal_of(arguments: Str) -> Text {
   files: List<Text> = ["network/out/last-good.json", "network/out/availability.json"]
   before = files.map(file => read_file(file))
   starts = Exec.calls.size
-  expect run_command(arguments) == CommandResult { exit_code: 2, stderr: "gather: {message}\n" }
+  ended = run_command(arguments)
+  expect ended == CommandResult { exit_code: 2, stderr: ended.stderr }
   expect Exec.calls.size == starts and files.map(file => read_file(file)) == before
+  ended.stderr
 }
 
 // What the availability file should say of a lender. `age` is none if it has no list, and negative

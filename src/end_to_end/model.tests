@@ -3,7 +3,8 @@ import exec { Script }
 import time { Date }
 import server/scenarios { move_clock, run_command }
 import ./helpers {
-  Listing, configure, expect_published, fresh, published_night, stale, with_gather,
+  Listing, configure, expect_published, expect_refusal_about, fresh, published_night, stale,
+  with_gather,
 }
 
 with scenarios
@@ -231,16 +232,10 @@ fn Model.expect_entries(edit self, report: Str, night: Night, chosen: [Int]) {
 fn Model.run(edit self, night: Night, rerun: Rerun?) {
   night.set_up()
   command = night.command() + (rerun.map(asked => asked.options(night, @latest)) else "")
-  prediction = @predict(night, rerun)
+  chosen = @predict(night, rerun) else return expect_refusal_about(command, "full run")
 
   starts = Exec.calls.size
   ended = run_command(command)
-  chosen = prediction else {
-    expect ended.exit_code == 2 and ended.stderr.contains("full run")
-    expect Exec.calls.size == starts
-    return
-  }
-
   listings = night.lenders().map(i => @lenders[i].listing(names[i], night))
   expect Exec.calls[starts..].map(call => call[0]) == chosen.map(i => program_of(names[i]))
   expect ended.exit_code == if listings.all(lender => lender.is_fresh) { 0 } else { 1 }

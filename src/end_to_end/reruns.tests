@@ -2,8 +2,8 @@
 import exec { Script }
 import server/scenarios { CommandResult, move_clock, run_command, write_file }
 import ./helpers {
-  configure, expect_published, expect_refusal, expect_stale_report, fresh, prints, published,
-  with_gather,
+  configure, expect_published, expect_refusal, expect_refusal_about, expect_stale_report, fresh,
+  prints, published, with_gather,
 }
 
 with scenarios
@@ -50,9 +50,7 @@ test "a morning's repair, from start to end" {
       "Night of 2027-03-01: 2 fresh, 2 stale.\nRan only: elm.\n{ash_and_cedar}",
     )
 
-    refused = run_command("network --night 2027-03-02 --retry")
-    expect refused.exit_code == 2 and refused.stdout.is_empty()
-    expect refused.stderr.contains("2027-03-01")
+    expect_refusal_about("network --night 2027-03-02 --retry", "2027-03-01")
     expect run_command("network --night 2027-03-01 --retry --accept ash")
       == CommandResult { stdout: "Night of 2027-03-01: 4 fresh, 0 stale.\nRan only: ash, cedar.\n" }
 
@@ -220,22 +218,13 @@ test "a rerun never starts a night, but can name the latest run's" {
   })
 }
 
-test "choosing a name that isn't in the config runs nothing" {
+test "choosing or accepting a name that isn't in the config runs nothing" {
   with_gather(() => {
-    _ = run_command("network")
+    if each(false, true) { _ = run_command("network") }
     option = each("--only", "--accept")
     expect_refusal(
-      "network {each("--only ash", "--retry")} {option} oak",
+      "network {each("", "--accept ash", "--only ash", "--retry")} {option} oak",
       "{option} names oak, which isn't a lender in lenders.json",
     )
-  })
-}
-
-test "accepting a name that isn't in the config runs nothing" {
-  with_gather(() => {
-    ended = run_command(each("network --accept oak", "network --accept ash --accept oak"))
-    expect ended.exit_code == 2 and ended.stdout.is_empty()
-    expect ended.stderr == "gather: --accept names oak, which isn't a lender in lenders.json\n"
-    expect Exec.calls.is_empty()
   })
 }

@@ -12,8 +12,7 @@ test "a second gather gives way to one that is running" {
     Exec.register("birch", Script { steps: [:sleep(30s)] })
     first = start_command("network")
     expect first.wait_for_exit(1s) is none
-    second = run_command("network")
-    expect second.exit_code == 2 and second.stderr.contains("another gather")
+    expect_refusal("network", "another gather is using network/out")
     expect first.wait_for_exit(1m) == 0 and Exec.calls.size == 2
   })
 }
