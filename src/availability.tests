@@ -1,6 +1,5 @@
+import ./dates { january }
 import ./lenders { GoodList }
-
-fn january(day: Int) -> Date { Date.of(2027, 1, day) else panic("that's a date") }
 
 fn books(copies: Copies) -> Holdings { Holdings.of_pairs([("book", copies)]) }
 

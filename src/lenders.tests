@@ -1,4 +1,4 @@
-fn january(day: Int) -> Date { Date.of(2027, 1, day) else panic("that's a date") }
+import ./dates { january }
 
 fn one_book(copies: feed.Copies) -> Holdings { Holdings.of_pairs([("book", copies)]) }
 

@@ -1,5 +1,6 @@
 import system { FakeDisk }
 import ./availability { Item, Lender, Offer }
+import ./dates { january }
 import ./feed { Holdings }
 import ./lenders { GoodList }
 
@@ -29,11 +30,9 @@ fn expect_to_read_back(merged: Availability) {
   expect text.lines().size == merged.lenders.size + merged.items.size + 8
 }
 
-fn tonight() -> Date { Date.of(2027, 1, 7) else panic("that's a date") }
-
 // One lender with one item, both of this name.
 fn naming(name: Text) -> Availability {
-  lender = Lender { status: :fresh, last_good_night: tonight(), age_nights: 0 }
+  lender = Lender { status: :fresh, last_good_night: january(7), age_nights: 0 }
   item = Item {
     copies: 1,
     fresh_copies: 1,
@@ -41,7 +40,7 @@ fn naming(name: Text) -> Availability {
   }
 
   Availability {
-    night: tonight(),
+    night: january(7),
     easy_to_borrow_copies: 3,
     lenders: Map.of_pairs([(name, lender)]),
     items: Map.of_pairs([(name, item)]),
@@ -57,7 +56,7 @@ test "quotes and backslashes in names and ids read back from both files" {
   expect_to_read_back(naming(name))
 
   holdings = Holdings.of_pairs([(name, 1)])
-  lists = LastGood.of_pairs([(name, GoodList { night: tonight(), holdings })])
+  lists = LastGood.of_pairs([(name, GoodList { night: january(7), holdings })])
   save_last_good(workspace_here(), Saved { lenders: lists })
   expect load_last_good(workspace_here()) == Saved { lenders: lists }
 }

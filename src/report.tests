@@ -1,6 +1,5 @@
+import ./dates { january }
 import ./feed { Holdings }
-
-fn january(day: Int) -> Date { Date.of(2027, 1, day) else panic("that's a date") }
 
 fn list_of(day: Int) -> GoodList { GoodList { night: january(day), holdings: Holdings() } }
 

@@ -1,0 +1,4 @@
+// Dates that the modules' tests share.
+import time { Date }
+
+pub fn january(day: Int) -> Date { Date.of(2027, 1, day) else panic("that's a date") }
