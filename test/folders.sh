@@ -1,6 +1,7 @@
 #!/bin/sh
 # Runs the built program, $PROGRAM, with converters that remove or replace its folders.
 set -eu
+. "$(dirname "$0")/helpers.sh"
 
 # Makes a folder whose lenders each run the script of their name.
 make_network() {
@@ -13,31 +14,22 @@ make_network() {
   for name; do printf '%s\n' "printf '$name-book\t1\n'" > "$folder/$name.sh"; done
 }
 
-# Expects `gather FOLDER --night NIGHT ...` to exit with this code, and to print exactly this.
-expect_run() {
-  expected_code=$1 expected=$2 folder=$3
-  shift 3
-  code=0
-  printed=$("$PROGRAM" "$folder" --night "$@" 2>&1) || code=$?
-  [ "$code" = "$expected_code" ] && [ "$printed" = "$expected" ] || {
-    printf 'expected %s and:\n%s\nbut got %s and:\n%s\n' "$expected_code" "$expected" "$code" "$printed"
-    exit 1
-  }
-}
-
 # Birch uses out as a scratch folder, on a night when cedar needs its last good list.
 make_network scratch ash birch cedar
-expect_run 0 "Night of 2027-03-01: 3 fresh, 0 stale." scratch 2027-03-01
+expect_exit 0 scratch --night 2027-03-01
+expect_printed "Night of 2027-03-01: 3 fresh, 0 stale."
 printf '%s\n' "mkdir -p out; printf 'b\t1\n' > out/list; cat out/list; rm -r out" > scratch/birch.sh
 echo "exit 3" > scratch/cedar.sh
 cedar="cedar: its converter exited with code 3.
   Kept its list of 2027-03-01, 1 night old."
-expect_run 1 "Night of 2027-03-02: 2 fresh, 1 stale.
-$cedar" scratch 2027-03-02
+expect_exit 1 scratch --night 2027-03-02
+expect_printed "Night of 2027-03-02: 2 fresh, 1 stale.
+$cedar"
 grep -qF '"cedar-book": {"copies":1,"fresh_copies":0,' scratch/out/availability.json
-expect_run 1 "Night of 2027-03-02: 2 fresh, 1 stale.
+expect_exit 1 scratch --night 2027-03-02 --only birch
+expect_printed "Night of 2027-03-02: 2 fresh, 1 stale.
 Ran only: birch.
-$cedar" scratch 2027-03-02 --only birch
+$cedar"
 
 # In a new folder, network leads to ash's folder, whose converter runs the first argument. Its out/
 # is a link. Zed's folder is beside it, and each has had a run. The second is what gets replaced.
@@ -47,11 +39,13 @@ expect_replaced() (
     make_network $name $name
     mkdir $name-out
     ln -s ../$name-out $name/out
-    expect_run 0 "Night of 2027-03-01: 1 fresh, 0 stale." $name 2027-03-01
+    expect_exit 0 $name --night 2027-03-01
+    expect_printed "Night of 2027-03-01: 1 fresh, 0 stale."
   done
   ln -s ash network
   echo "cd -P ..; $1; cat ash-out/* zed-out/* > before" >> ash/ash.sh
-  expect_run 2 "gather: \"$2\" was replaced during the run, so nothing was written there" network 2027-03-02
+  expect_exit 2 network --night 2027-03-02
+  expect_printed "gather: \"$2\" was replaced during the run, so nothing was written there"
   cat ash-out/* zed-out/* | cmp - before
 )
 
@@ -69,5 +63,6 @@ rm -rf out; mkdir out
 "$PROGRAM" . --night 2027-03-02 > second 2>&1
 echo "exit $?" >> second
 END
-expect_run 0 "Night of 2027-03-01: 1 fresh, 0 stale." remade 2027-03-01
+expect_exit 0 remade --night 2027-03-01
+expect_printed "Night of 2027-03-01: 1 fresh, 0 stale."
 printf 'gather: another gather is using ./out\nexit 2\n' | diff - remade/second

@@ -1,6 +1,7 @@
 #!/bin/sh
 # Checks that a list which is too large for the built program, $PROGRAM, costs only its own night.
 set -eu
+. "$(dirname "$0")/helpers.sh"
 
 mkdir network
 cat > network/lenders.json <<'END'
@@ -15,15 +16,10 @@ ash_has_lines() {
   awk -v n="$1" 'BEGIN { for (i = 1; i <= n; i++) printf "%07d\t1\n", i }' > network/ash.tsv
 }
 
-# Runs a night in this many KB of data, and sets `code`.
-gather_in() {
-  code=0
-  (ulimit -d "$1"; exec "$PROGRAM" network --night "$2") > report 2>&1 || code=$?
-}
+with_data_limit() (ulimit -d "$1"; shift; exec "$@")
 
-expect_code() {
-  [ "$code" = "$1" ] || { echo "expected exit code $1, but got $code: $(cat report)"; exit 1; }
-}
+# Captures a run in this many KB of data, of this night.
+gather_in() { capture with_data_limit "$1" "$PROGRAM" network --night "$2"; }
 
 ash_has_lines 1
 gather_in 256000 2027-03-01

@@ -1,15 +1,10 @@
 #!/bin/sh
 # Runs the built program, $PROGRAM, with real converters. It starts in an empty folder.
 set -eu
+. "$(dirname "$0")/helpers.sh"
 
 expect_text() {
   grep -qF -- "$2" "$1" || { echo "expected '$2' in $1, but got: $(cat "$1")"; exit 1; }
-}
-
-gather_exits_with() {
-  code=0
-  "$PROGRAM" network > report || code=$?
-  [ "$code" = "$1" ] || { echo "expected exit code $1, but got $code: $(cat report)"; exit 1; }
 }
 
 # Replaces birch's converter with a script of this line.
@@ -31,17 +26,17 @@ cat > network/lenders.json <<'END'
 END
 
 birch_runs 'printf "dune\t1\n"'
-gather_exits_with 0
+expect_exit 0 network
 expect_text network/out/availability.json '"dune": {"copies":3,"fresh_copies":3,"easy_to_borrow":true'
 
 birch_runs 'printf "dune\t9\n"; exit 3'
-gather_exits_with 1
+expect_exit 1 network
 expect_text network/out/availability.json '"dune": {"copies":3,"fresh_copies":2,"easy_to_borrow":false'
 
 # Each of these prints a good line first, which must never replace birch's last good list.
 expect_stale() {
   birch_runs "printf 'dune\t9\n'; $1"
-  gather_exits_with 1
+  expect_exit 1 network
   expect_text report "birch: its converter $2"
   expect_text network/out/availability.json '"dune": {"copies":3,"fresh_copies":2,'
 }
@@ -63,17 +58,17 @@ expect_stale 'sleep 100 & echo $! > pid' 'left a process running'
 expect_gone
 
 chmod -x network/birch
-gather_exits_with 1
+expect_exit 1 network
 expect_text report "birch: its converter couldn't be started"
 
 # A converter that reads its input finds it empty, and the lender is fresh again.
 birch_runs 'cat; printf "dune\t9\n"'
-gather_exits_with 0
+expect_exit 0 network
 expect_text network/out/availability.json '"dune": {"copies":11,"fresh_copies":11,'
 
 # A helper that ends just after its script, as a filter on the output does, isn't cut off.
 birch_runs '(sleep 0.1; printf "dune\t20\n") &'
-gather_exits_with 0
+expect_exit 0 network
 expect_text network/out/availability.json '"dune": {"copies":22,"fresh_copies":22,'
 
 # If there aren't the file descriptors for max_running converters, the rest wait their turn.
@@ -83,4 +78,4 @@ expect_text network/out/availability.json '"dune": {"copies":22,"fresh_copies":2
   for n in $(seq 39); do printf '"lender-%s": {"command": ["sleep", "0.5"]},' "$n"; done
   printf '"ash": {"command": ["cat", "ash.tsv"]}}}'
 } > network/lenders.json
-(ulimit -n 100; gather_exits_with 0)
+(ulimit -n 100; expect_exit 0 network)
