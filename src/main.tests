@@ -3,7 +3,7 @@
 import exec { Script }
 import server/scenarios { CommandResult, read_file, run_command, start_command, write_file }
 import ./end_to_end/helpers {
-  configure, expect_refusal_about, expect_stale_report, published, with_gather,
+  configure, expect_refusal_about, expect_stale_report, prints, published, with_gather,
 }
 
 with scenarios
@@ -53,6 +53,34 @@ test "the report says what went wrong" {
         It has had no good run yet, so it has no items.
       """
     expect run_command("network") == CommandResult { exit_code: 1, stdout: "{stdout}\n" }
+  })
+}
+
+test "the report says what is wrong with a malformed line" {
+  with_gather(() => {
+    configure(["ash", "birch", "cedar", "elm", "fir", "oak"])
+    prints("ash", "dune\t007\r\nDune\t4294967295\nkim\t0\r\n")
+    prints("birch", "dune\t1\nemma\t1\ndune\t1\n")
+    prints("cedar", "dune\t1\nemma\t12")
+    prints("elm", "dune\t4294967296\n")
+    prints("fir", "dune\t1\n\nemma\t1\n")
+    prints("oak", "dune\t1\njane eyre\t1\n")
+    expect_stale_report(
+      "network --night 2027-03-02",
+      """
+        Night of 2027-03-02: 1 fresh, 5 stale.
+        birch: its converter printed malformed output: line 3 repeats an item.
+          It has had no good run yet, so it has no items.
+        cedar: its converter printed malformed output: line 2 has no line ending, so it may have been cut short.
+          It has had no good run yet, so it has no items.
+        elm: its converter printed malformed output: line 1 has copies that aren't a whole number from 0 to 4294967295.
+          It has had no good run yet, so it has no items.
+        fir: its converter printed malformed output: line 2 isn't an item, a tab and a number of copies.
+          It has had no good run yet, so it has no items.
+        oak: its converter printed malformed output: line 2 has an item id that is empty, or isn't visible ASCII.
+          It has had no good run yet, so it has no items.
+        """,
+    )
   })
 }
 
@@ -107,10 +135,12 @@ test "a limit on processes doesn't make a healthy lender stale" {
 test "a bad config or command line runs nothing" {
   with_gather(() => {
     configure(["ash", "ash"], folder: "twice")
+    configure([], folder: "empty")
     config = read_file("network/lenders.json") else panic("there's a config")
     write_file("typo/lenders.json", config.replace("timeout_seconds", "timeout_second"))
     (folder, words) = each(
       ("twice", "appears twice"),
+      ("empty", "at least one lender"),
       ("typo", "timeout_second"),
       ("missing", "lenders.json"),
       ("", "FOLDER"),
@@ -122,7 +152,10 @@ test "a bad config or command line runs nothing" {
 test "damaged last good lists stop the run, and are left as they are" {
   with_gather(() => {
     _ = run_command("network")
-    write_file("network/out/last-good.json", "\{")
+    write_file(
+      "network/out/last-good.json",
+      each("\{", `{"lenders": {"ash": {"night": "2027-03-01", "holdings": {"du`),
+    )
     expect_refusal_about("network", `last-good.json" is damaged`)
   })
 }

@@ -31,6 +31,31 @@ expect_printed "Night of 2027-03-02: 2 fresh, 1 stale.
 Ran only: birch.
 $cedar"
 
+# Birch spoils the saved lists, on a night when cedar needs its own.
+make_network spoiled ash birch cedar
+expect_exit 0 spoiled --night 2027-03-01
+echo "echo junk > out/last-good.json" >> spoiled/birch.sh
+echo "exit 3" > spoiled/cedar.sh
+expect_exit 1 spoiled --night 2027-03-02
+expect_printed "Night of 2027-03-02: 2 fresh, 1 stale.
+$cedar"
+for name in ash birch cedar; do grep -qF "\"$name-book\":1" spoiled/out/last-good.json; done
+expect_exit 1 spoiled --night 2027-03-02 --retry --retry
+expect_printed "Night of 2027-03-02: 2 fresh, 1 stale.
+Ran only: cedar.
+$cedar"
+
+# Ash copies other lists over its own, before anything has been published.
+make_network copied ash
+mkdir copied/out
+echo '{"lenders": {"ash": {"night": "2027-03-01", "holdings": {"a": 1}}}}' > copied/out/last-good.json
+echo '{"lenders": {"zed": {"night": "2027-02-28", "holdings": {"ulysses": 4}}}}' > copied/other.json
+echo "cp other.json out/last-good.json" >> copied/ash.sh
+expect_exit 2 copied --night 2027-03-02
+expect_printed 'gather: "copied/out/last-good.json" was replaced during the run, so nothing was written there'
+cmp copied/other.json copied/out/last-good.json
+[ "$(ls -A copied/out)" = last-good.json ]
+
 # In a new folder, network leads to ash's folder, whose converter runs the first argument. Its out/
 # is a link. Zed's folder is beside it, and each has had a run. The second is what gets replaced.
 expect_replaced() (
