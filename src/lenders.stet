@@ -50,7 +50,8 @@ pub type Standing = fresh(Holdings) | stale(Problem, GoodList?)
 pub type Standings = Map<Text, Standing>
 
 // A lender's place in tonight's file. Dropping one would lose the lender and its last good list, so
-// it has to be committed or fall back.
+// it has to be finished. A lender that was run commits its new list or falls back on its last good
+// one, and any other is carried over.
 unique type Slot { last_good: GoodList? } must finish
 
 fn Slot.commit(take self, take holdings: Holdings) -> Standing {
@@ -98,65 +99,47 @@ fn Slot.carry_over(take self, verdict: Verdict) -> Standing {
   }
 }
 
-spec fn is_held_back(
-  output: [u8],
-  last_good: GoodList?,
-  is_accepted: Bool,
-  previous: Verdict?,
-) -> Bool {
+// What a lender's standing depends on, besides its converter. `previous` is how the latest run left
+// it.
+pub spec data Background { last_good: GoodList?, previous: Verdict?, is_accepted: Bool }
+
+spec fn is_held_back(output: [u8], lender: Background) -> Bool {
   doubled = 2 * feed.line_count(output)
-  last_good is some(had)
+  lender.last_good is some(had)
     and doubled < had.holdings.size
-    and if is_accepted {
-      previous is some(:stale(:collapsed(_, reported))) and doubled < reported
+    and if lender.is_accepted {
+      lender.previous is some(:stale(:collapsed(_, reported))) and doubled < reported
     }
 }
 
-spec fn is_cause(
-  problem: Problem,
-  outcome: Outcome,
-  last_good: GoodList?,
-  is_accepted: Bool,
-  previous: Verdict?,
-) -> Bool {
+spec fn is_cause(problem: Problem, outcome: Outcome, lender: Background) -> Bool {
   match outcome {
     :failed(failure) => problem == failure
     :printed(output) if not feed.is_well_formed(output) => problem is :malformed(_)
-    :printed(output) => is_held_back(output, last_good, is_accepted, previous)
+    :printed(output) => is_held_back(output, lender)
       and problem is :collapsed(had_lines, lines)
-      and last_good?.holdings.size == had_lines
+      and lender.last_good?.holdings.size == had_lines
       and lines == feed.line_count(output)
   }
 }
 
-pub spec fn follows_from(
-  standing: Standing,
-  outcome: Outcome,
-  last_good: GoodList?,
-  is_accepted: Bool,
-  previous: Verdict?,
-) -> Bool {
+pub spec fn follows_from(standing: Standing, outcome: Outcome, lender: Background) -> Bool {
   match standing {
     :fresh(holdings) => outcome is :printed(output)
       and feed.is_whole_list(holdings, output)
-      and not is_held_back(output, last_good, is_accepted, previous)
+      and not is_held_back(output, lender)
     :stale(problem, kept) =>
-      is_cause(problem, outcome, last_good, is_accepted, previous) and identical(kept, last_good)
+      is_cause(problem, outcome, lender) and identical(kept, lender.last_good)
   }
 }
 
-pub spec fn is_carried_over(
-  standing: Standing,
-  verdict: Verdict?,
-  last_good: GoodList?,
-  tonight: Date,
-) -> Bool {
-  if verdict is some(:fresh) and last_good is some(list) and list.night == tonight {
+pub spec fn is_carried_over(standing: Standing, lender: Background, tonight: Date) -> Bool {
+  if lender.previous is some(:fresh) and lender.last_good is some(list) and list.night == tonight {
     standing is :fresh(holdings) and identical(holdings, list.holdings)
   } else {
     standing is :stale(problem, kept)
-      and identical(kept, last_good)
-      and problem == if verdict is some(:stale(earlier)) { earlier } else { :not_run }
+      and identical(kept, lender.last_good)
+      and problem == if lender.previous is some(:stale(earlier)) { earlier } else { :not_run }
   }
 }
 
@@ -175,21 +158,16 @@ pub fn settle(
   // A lender has all of its own converter's output if that's good, or else its own last good list.
   // One that wasn't run is as it was.
   claim every name, standing in result {
+    lender = Background {
+      last_good: earlier.lenders.get(name),
+      previous: earlier.latest_run?.verdicts.get(name),
+      is_accepted: accepted.has(name),
+    }
+
     if outcomes.get(name) is some(outcome) {
-      follows_from(
-        standing,
-        outcome,
-        earlier.lenders.get(name),
-        accepted.has(name),
-        earlier.latest_run?.verdicts.get(name),
-      )
+      follows_from(standing, outcome, lender)
     } else {
-      is_carried_over(
-        standing,
-        earlier.latest_run?.verdicts.get(name),
-        earlier.lenders.get(name),
-        tonight,
-      )
+      is_carried_over(standing, lender, tonight)
     }
   }
 

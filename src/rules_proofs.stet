@@ -2,18 +2,16 @@
 part of rules
 
 spec fn Night.gives(self, name: Text, standing: Standing) -> Bool {
+  lender = lenders.Background {
+    last_good: @last_good.get(name),
+    previous: @latest_run?.verdicts.get(name),
+    is_accepted: @accepted.has(name),
+  }
+
   if @outcomes.get(name) is some(outcome) {
-    lenders.follows_from(
-      standing,
-      outcome,
-      @last_good.get(name),
-      @accepted.has(name),
-      @latest_run?.verdicts.get(name),
-    )
+    lenders.follows_from(standing, outcome, lender)
   } else {
-    @latest_run is some(run)
-      and run.night == @date
-      and lenders.is_carried_over(standing, run.verdicts.get(name), @last_good.get(name), @date)
+    @latest_run?.night == @date and lenders.is_carried_over(standing, lender, @date)
   }
 }
 
