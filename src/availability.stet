@@ -8,6 +8,9 @@ import ./nights { MaxAge }
 // At least 1, or an item with only stale copies would be easy to borrow.
 pub type Threshold = Int where it >= 1
 
+// What the lists are merged by.
+pub data Terms { tonight: Date, threshold: Threshold, max_age: MaxAge? }
+
 pub type Status = fresh | stale
 
 pub data Lender { status: Status, last_good_night: Date?, age_nights: Int? }
@@ -73,40 +76,32 @@ pub spec fn tonights_copies(standing: Standing, id: Text) -> Copies {
   if standing is :fresh(holdings) { copies_in(holdings, id) } else { 0 }
 }
 
-pub spec fn shown_copies(standing: Standing, id: Text, tonight: Date, max_age: MaxAge?) -> Copies {
+pub spec fn shown_copies(standing: Standing, id: Text, terms: Terms) -> Copies {
   if standing is :stale(_, some(kept)) {
-    if nights.has_expired(kept.night, tonight, max_age) { 0 } else { copies_in(kept.holdings, id) }
+    if nights.has_expired(kept.night, terms.tonight, terms.max_age) {
+      0
+    } else {
+      copies_in(kept.holdings, id)
+    }
   } else {
     tonights_copies(standing, id)
   }
 }
 
-pub spec fn offers(
-  all: [MapEntry<Text, Standing>],
-  id: Text,
-  tonight: Date,
-  max_age: MaxAge?,
-) -> [Offer] {
+pub spec fn offers(all: [MapEntry<Text, Standing>], id: Text, terms: Terms) -> [Offer] {
   all.flat_map(lender => {
-    copies = shown_copies(lender.value, id, tonight, max_age)
+    copies = shown_copies(lender.value, id, terms)
     status: Status = if lender.value is :fresh(_) { :fresh } else { :stale }
     if copies == 0 { [] } else { [Offer { lender: lender.key, copies, status }] }
   })
 }
 
 // What the file has to say about one item, given these lenders.
-pub spec fn is_merged(
-  item: Item,
-  id: Text,
-  all: [MapEntry<Text, Standing>],
-  tonight: Date,
-  threshold: Threshold,
-  max_age: MaxAge?,
-) -> Bool {
-  item.copies == all.sum(lender => shown_copies(lender.value, id, tonight, max_age))
+pub spec fn is_merged(item: Item, id: Text, all: [MapEntry<Text, Standing>], terms: Terms) -> Bool {
+  item.copies == all.sum(lender => shown_copies(lender.value, id, terms))
     and item.fresh_copies == all.sum(lender => tonights_copies(lender.value, id))
-    and item.easy_to_borrow == (item.fresh_copies >= threshold)
-    and item.lenders == offers(all, id, tonight, max_age)
+    and item.easy_to_borrow == (item.fresh_copies >= terms.threshold)
+    and item.lenders == offers(all, id, terms)
 }
 
 fn Item.add(edit self, take offer: Offer, threshold: Threshold) {
@@ -157,14 +152,9 @@ fn add_list(
   }
 }
 
-fn merge_items(
-  standings: Standings,
-  tonight: Date,
-  threshold: Threshold,
-  max_age: MaxAge?,
-) -> Items {
+fn merge_items(standings: Standings, terms: Terms) -> Items {
   claim every id: Text {
-    is_merged(item_or_empty(result, id), id, standings.entry_list(), tonight, threshold, max_age)
+    is_merged(item_or_empty(result, id), id, standings.entry_list(), terms)
   }
 
   claim every _, item in result { item.copies > 0 }
@@ -172,9 +162,9 @@ fn merge_items(
   var items = Items()
   for name, standing in standings {
     match standing {
-      :fresh(holdings) => add_list(edit items, name, holdings, :fresh, threshold)
-      :stale(_, some(kept)) if not nights.has_expired(kept.night, tonight, max_age) =>
-        add_list(edit items, name, kept.holdings, :stale, threshold)
+      :fresh(holdings) => add_list(edit items, name, holdings, :fresh, terms.threshold)
+      :stale(_, some(kept)) if not nights.has_expired(kept.night, terms.tonight, terms.max_age) =>
+        add_list(edit items, name, kept.holdings, :stale, terms.threshold)
       :stale(_, _) => {}
     }
   }
@@ -182,37 +172,21 @@ fn merge_items(
   items
 }
 
-pub spec fn is_merge_of(
-  file: Availability,
-  standings: Standings,
-  tonight: Date,
-  threshold: Threshold,
-  max_age: MaxAge?,
-) -> Bool {
-  file.night == tonight
-    and file.easy_to_borrow_copies == threshold
+pub spec fn is_merge_of(file: Availability, standings: Standings, terms: Terms) -> Bool {
+  file.night == terms.tonight
+    and file.easy_to_borrow_copies == terms.threshold
     and (every name: Text { file.lenders.has(name) == standings.has(name) })
-    and (every name, standing in standings { is_described(file.lenders[name], standing, tonight) })
+    and (every name, standing in standings {
+      is_described(file.lenders[name], standing, terms.tonight)
+    })
     and (every id: Text {
-      is_merged(
-        item_or_empty(file.items, id),
-        id,
-        standings.entry_list(),
-        tonight,
-        threshold,
-        max_age,
-      )
+      is_merged(item_or_empty(file.items, id), id, standings.entry_list(), terms)
     })
     and every _, item in file.items { item.copies > 0 }
 }
 
-pub fn merge(
-  standings: Standings,
-  tonight: Date,
-  threshold: Threshold,
-  max_age: MaxAge?,
-) -> Availability {
-  claim is_merge_of(result, standings, tonight, threshold, max_age)
+pub fn merge(standings: Standings, terms: Terms) -> Availability {
+  claim is_merge_of(result, standings, terms)
 
   // Nobody is told that an item is easy to borrow unless a lender confirmed a copy tonight.
   claim every id, item in result.items {
@@ -222,12 +196,12 @@ pub fn merge(
   }
 
   var described = Map<Text, Lender>()
-  for name, standing in standings { described[name] = describe(standing, tonight) }
+  for name, standing in standings { described[name] = describe(standing, terms.tonight) }
 
   Availability {
-    night: tonight,
-    easy_to_borrow_copies: threshold,
+    night: terms.tonight,
+    easy_to_borrow_copies: terms.threshold,
     lenders: described,
-    items: merge_items(standings, tonight, threshold, max_age),
+    items: merge_items(standings, terms),
   }
 }

@@ -9,7 +9,11 @@ fn stale_since(day: Int, holdings: Holdings) -> Standing {
 
 // Merges on 7 January, with a threshold of 3.
 fn merge_two(ash: Standing, birch: Standing, max_age: MaxAge? = none) -> Availability {
-  merge(Standings.of_pairs([("ash", ash), ("birch", birch)]), january(7), 3, max_age)
+  merge(Standings.of_pairs([("ash", ash), ("birch", birch)]), Terms {
+    tonight: january(7),
+    threshold: 3,
+    max_age,
+  })
 }
 
 test "fresh copies add up to the threshold" {

@@ -9,7 +9,7 @@ import settings
 import system
 import time { Date }
 import zone
-import ./availability { Availability }
+import ./availability { Availability, Terms }
 import ./config { Config }
 import ./converters { Runs }
 import ./lenders { Saved }
@@ -229,10 +229,9 @@ fn conclude(
   _ = take earlier
   _ = take runs.outcomes
 
+  terms = Terms { tonight, threshold: setup.easy_to_borrow_copies, max_age: setup.max_stale_nights }
   prove every file: Availability {
-    if availability.is_merge_of(
-      file, standings, tonight, setup.easy_to_borrow_copies, setup.max_stale_nights,
-    ) {
+    if availability.is_merge_of(file, standings, terms) {
       night.publishes(file)
         and night.shows_no_collapsed_list(file)
         and night.shows_no_expired_list(file)
@@ -244,7 +243,7 @@ fn conclude(
   }
 
   workspace.retry_if_out_is_lost(
-    (edit current) => outputs.write_night(current, standings, run, setup)
+    (edit current) => outputs.write_night(current, standings, run, terms)
   )
 
   text = report.write(standings, run.last_errors, tonight, setup.max_stale_nights, ran_only)

@@ -5,14 +5,12 @@ import file_changes
 import io
 import json { Json }
 import system { Disk }
-import time { Date }
-import ./availability { Availability }
-import ./config { Config }
+import ./availability { Availability, Terms }
 import ./lenders { LastGood, Run, Saved, Standings }
 import ./workspaces { Workspace }
 
 // Writes both files. If the availability file can't be written, it still tries to save the lists.
-pub fn write_night(workspace: Workspace, standings: Standings, run: Run, setup: Config) {
+pub fn write_night(workspace: Workspace, standings: Standings, run: Run, terms: Terms) {
   claim never uses files except [save_and_publish, save_last_good]
   claim before save_last_good(_, saved) {
     lenders.is_remembered(saved.lenders, standings, run.night) and identical(saved.latest_run, run)
@@ -24,16 +22,16 @@ pub fn write_night(workspace: Workspace, standings: Standings, run: Run, setup: 
     availability.merge returned _ and add_availability returned _
   }
 
-  save_and_publish(workspace, standings, run, setup) catch io.Error(cause) {
+  save_and_publish(workspace, standings, run, terms) catch io.Error(cause) {
     // The run fails either way, and it's the first failure that staff have to mend.
-    save_for_rerun(workspace, standings, run, setup) catch _ {}
+    save_for_rerun(workspace, standings, run, terms) catch _ {}
     fail cause
   }
 }
 
 // Drafts the availability file under a hidden name, saves the lists, and then gives the draft its
 // name. So no list is shown and then lost in a crash.
-fn save_and_publish(workspace: Workspace, standings: Standings, run: Run, setup: Config) {
+fn save_and_publish(workspace: Workspace, standings: Standings, run: Run, terms: Terms) {
   claim never uses files except [files.read, io.save_with, save_last_good]
 
   // Disk.publish is the step that names a draft, for either file. It never comes before the lists'
@@ -46,15 +44,15 @@ fn save_and_publish(workspace: Workspace, standings: Standings, run: Run, setup:
 
   io.save_with(workspace.availability_path(), add => {
     workspace.check_not_replaced()
-    merge_into(add, standings, setup, run.night)
+    merge_into(add, standings, terms)
     save_last_good(workspace, to_save(standings, run))
   })
 }
 
 // Saves the lists of a night that couldn't be published, so that a rerun can publish them. The text
 // is made only to show that it fits in memory.
-fn save_for_rerun(workspace: Workspace, standings: Standings, run: Run, setup: Config) {
-  merge_into(discard, standings, setup, run.night)
+fn save_for_rerun(workspace: Workspace, standings: Standings, run: Run, terms: Terms) {
+  merge_into(discard, standings, terms)
   save_last_good(workspace, to_save(standings, run))
 }
 
@@ -65,10 +63,8 @@ fn to_save(standings: Standings, run: Run) -> Saved {
 fn discard(_text: [u8]) {}
 
 // The merged items are freed when this returns, which makes room for the lists' save.
-fn merge_into(add: fn([u8]) fails io.Error, standings: Standings, setup: Config, tonight: Date) {
-  merged =
-    availability.merge(standings, tonight, setup.easy_to_borrow_copies, setup.max_stale_nights)
-  add_availability(merged, add)
+fn merge_into(add: fn([u8]) fails io.Error, standings: Standings, terms: Terms) {
+  add_availability(availability.merge(standings, terms), add)
 }
 
 // A damaged file stops the run, since carrying on would save over every last good list.

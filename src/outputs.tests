@@ -1,4 +1,5 @@
 import system { FakeDisk }
+import time { Date }
 import ./availability { Item, Lender, Offer }
 import ./dates { january }
 import ./feed { Holdings }

@@ -3,7 +3,7 @@
 part rules_proofs
 
 import time { Date }
-import ./availability { Availability, Item, Offer, Status }
+import ./availability { Availability, Item, Offer, Status, Terms }
 import ./config { Config }
 import ./feed
 import ./lenders { LastGood, Outcome, Run, Saved, Standing, Standings }

@@ -15,6 +15,14 @@ spec fn Night.gives(self, name: Text, standing: Standing) -> Bool {
   }
 }
 
+spec fn Night.terms(self) -> Terms {
+  Terms {
+    tonight: @date,
+    threshold: @setup.easy_to_borrow_copies,
+    max_age: @setup.max_stale_nights,
+  }
+}
+
 proof fn status_follows_rules(night: Night, name: Text, standing: Standing) {
   require night.gives(name, standing)
   claim (standing is :fresh(_)) == night.is_fresh(name)
@@ -23,8 +31,7 @@ proof fn status_follows_rules(night: Night, name: Text, standing: Standing) {
 proof fn copies_follow_rules(night: Night, name: Text, standing: Standing, id: Text) {
   require night.gives(name, standing)
   claim availability.tonights_copies(standing, id) == night.fresh_copies(name, id)
-  claim availability.shown_copies(standing, id, night.date, night.setup.max_stale_nights)
-    == night.copies(name, id)
+  claim availability.shown_copies(standing, id, night.terms()) == night.copies(name, id)
 
   // The merge reads a fresh lender's parsed list, while the rules read its converter's bytes.
   if standing is :fresh(holdings) and night.good_output(name) is some(output) {
@@ -34,11 +41,7 @@ proof fn copies_follow_rules(night: Night, name: Text, standing: Standing, id: T
 
 proof fn offers_follow_rules(night: Night, all: [MapEntry<Text, Standing>], id: Text) {
   require every entry in all { night.gives(entry.key, entry.value) }
-  claim night.lists(
-    id,
-    all.map(entry => entry.key),
-    availability.offers(all, id, night.date, night.setup.max_stale_nights),
-  )
+  claim night.lists(id, all.map(entry => entry.key), availability.offers(all, id, night.terms()))
 
   if all.last() is some(entry) {
     offers_follow_rules(night, all[..all.size - 1], id)
@@ -49,22 +52,14 @@ proof fn offers_follow_rules(night: Night, all: [MapEntry<Text, Standing>], id: 
 proof fn item_follows_rules(night: Night, standings: Standings, id: Text, item: Item) {
   require standings.keys() == night.setup.lenders.keys()
   require every name, standing in standings { night.gives(name, standing) }
-  require availability.is_merged(
-    item,
-    id,
-    standings.entry_list(),
-    night.date,
-    night.setup.easy_to_borrow_copies,
-    night.setup.max_stale_nights,
-  )
+  require availability.is_merged(item, id, standings.entry_list(), night.terms())
   claim night.shows(id, item)
   claim (item.copies > 0) == any name, _ in night.setup.lenders { night.copies(name, id) > 0 }
 
   offers_follow_rules(night, standings.entry_list(), id)
   prove every name, standing in standings {
     availability.tonights_copies(standing, id) == night.fresh_copies(name, id)
-      and availability.shown_copies(standing, id, night.date, night.setup.max_stale_nights)
-        == night.copies(name, id)
+      and availability.shown_copies(standing, id, night.terms()) == night.copies(name, id)
   } by {
     copies_follow_rules(night, name, standing, id)
   }
@@ -73,9 +68,7 @@ proof fn item_follows_rules(night: Night, standings: Standings, id: Text, item: 
 pub proof fn merge_follows_rules(night: Night, standings: Standings, file: Availability) {
   require standings.keys() == night.setup.lenders.keys()
   require every name, standing in standings { night.gives(name, standing) }
-  require availability.is_merge_of(
-    file, standings, night.date, night.setup.easy_to_borrow_copies, night.setup.max_stale_nights,
-  )
+  require availability.is_merge_of(file, standings, night.terms())
   claim night.publishes(file)
 
   prove every name, lender in file.lenders {
