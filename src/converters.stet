@@ -22,8 +22,9 @@ const quoted_bytes = 300
 // A cut can leave three bytes of a character, which then fall outside what is quoted.
 const error_tail_bytes = quoted_bytes + 3
 
-// Both are by the lender's name. `last_errors` has the last line that each wrote to standard error.
-pub data Runs { outcomes: Map<Text, Outcome> = Map(), last_errors: Map<Text, Text> = Map() }
+// What came of the converters that were run, by the lender's name. `last_errors` has the last line
+// that each wrote to standard error, even one that succeeded.
+pub data Results { outcomes: Map<Text, Outcome> = Map(), last_errors: Map<Text, Text> = Map() }
 
 // What a running converter has written. `output` is none once it has written too much.
 type Capture {
@@ -91,7 +92,7 @@ type Pool {
   max_output_bytes: Int,
   processes: Children<Text> = Children<Text>.new(max_queued_bytes: 0),
   captures: Map<Text, Capture> = Map(),
-  ended: Runs = Runs {},
+  ended: Results = Results {},
 }
 
 fn Pool.spawn(edit self, command: [Text], folder: Path) -> exec.StartResult {
@@ -147,7 +148,7 @@ fn Pool.advance(edit self) {
 }
 
 // Runs each chosen lender's converter in `folder`. The outcomes are in the config's order.
-pub fn run_all(setup: Config, chosen: Set<Text>, folder: Path) -> Runs {
+pub fn run_all(setup: Config, chosen: Set<Text>, folder: Path) -> Results {
   claim result.outcomes.keys() == setup.lenders.keys().filter(name => chosen.has(name))
   claim every name, _ in setup.lenders { result.outcomes.has(name) == chosen.has(name) }
 
@@ -174,5 +175,5 @@ pub fn run_all(setup: Config, chosen: Set<Text>, folder: Path) -> Runs {
     outcomes[name] = pool.ended.outcomes.swap_remove(name) else panic("every converter has ended")
   }
 
-  Runs { outcomes, last_errors: pool.ended.last_errors }
+  Results { outcomes, last_errors: pool.ended.last_errors }
 }

@@ -4,7 +4,7 @@ import ./config { Converter }
 with Exec, Scripts = FakeExec.new(), Net = FakeStreams.new()
 
 // Each lender's program has the lender's name.
-fn run_lenders(names: [Text], max_running: u8 = 8) -> Runs {
+fn run_lenders(names: [Text], max_running: u8 = 8) -> Results {
   converters = Map.of(names, name => (name, Converter { command: [name], timeout_seconds: none }))
   setup = Config {
     easy_to_borrow_copies: 1,
@@ -69,8 +69,8 @@ test "only max_running converters run at once, and each has its full time" {
 test "the last line of standard error is kept, however much there is" {
   noise = "warning\n".repeat(20_000)
   Exec.register("ash", Script { steps: [:stderr(noise), :stderr("no ex"), :stderr("port\r\n\n")] })
-  runs = run_lenders(["ash"])
-  expect runs.last_errors["ash"] == "no export" and runs.outcomes["ash"] == printed("")
+  results = run_lenders(["ash"])
+  expect results.last_errors["ash"] == "no export" and results.outcomes["ash"] == printed("")
 }
 
 test "a converter that is slow to start doesn't use up another's time" {
@@ -80,8 +80,8 @@ test "a converter that is slow to start doesn't use up another's time" {
   })
 
   Exec.register("birch", Script { steps: [:stdout("b\t2\n")] })
-  runs = simulate(replay: "slow(Exec.spawn, 2, 20s)", () => run_lenders(["ash", "birch"]))
-  expect runs.outcomes.values() == [printed("a\t1\n"), printed("b\t2\n")]
+  results = simulate(replay: "slow(Exec.spawn, 2, 20s)", () => run_lenders(["ash", "birch"]))
+  expect results.outcomes.values() == [printed("a\t1\n"), printed("b\t2\n")]
 }
 
 fn last_error_after(pieces: [Text]) -> Text {
@@ -211,10 +211,10 @@ test "each converter ends as it would alone" (plans: [Plan; 4], max_running: Max
   names: List<Text> = ["a", "b", "c", "d"]
   for i, name in names { Exec.register(name, plans[i].script(name)) }
   stalls = List.filled_by(4, i => "slow(Exec.spawn, {i + 1}, {plans[i].stall.time.seconds()}s)")
-  runs = simulate(replay: stalls.join(", "), () => run_lenders(names, max_running))
+  results = simulate(replay: stalls.join(", "), () => run_lenders(names, max_running))
   for i, name in names {
-    expect runs.outcomes[name] == plans[i].outcome_alone(name)
-    expect runs.last_errors[name] == if plans[i].stall is :endless { "" } else { "I am {name}" }
+    expect results.outcomes[name] == plans[i].outcome_alone(name)
+    expect results.last_errors[name] == if plans[i].stall is :endless { "" } else { "I am {name}" }
   }
 }
 
@@ -231,8 +231,11 @@ test "a converter that has no room to start waits for another to end" (drawn: [P
   plans = drawn.map(plan => Plan { ..plan, stall: :brief })
   for i, name in names { Exec.register(name, plans[i].script(name)) }
   shortage = each(Shortage.all).at_start(each(2..=4))
-  runs = simulate(replay: shortage, () => run_lenders(names))
-  for i, name in names { expect runs.outcomes[name] == plans[i].outcome_alone(name) }
+  results = simulate(replay: shortage, () => run_lenders(names))
+  for i, name in names {
+    expect results.outcomes[name] == plans[i].outcome_alone(name)
+  }
+
   expect Exec.calls == [["a"], ["b"], ["c"], ["d"]]
 }
 
@@ -244,6 +247,6 @@ test "a converter waits for room only while there is another to wait for" {
   Exec.register("b", Script { steps: [:sleep(20s)] })
   Exec.register("c", Script { steps: [:stdout("c\t1\n")] })
   shortages = List.filled_by(refusals, i => shortage.at_start(3 + i))
-  runs = simulate(replay: shortages.join(", "), () => run_lenders(["a", "b", "c"]))
-  expect runs.outcomes.values() == [printed(""), printed(""), expected]
+  results = simulate(replay: shortages.join(", "), () => run_lenders(["a", "b", "c"]))
+  expect results.outcomes.values() == [printed(""), printed(""), expected]
 }

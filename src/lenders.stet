@@ -27,12 +27,14 @@ pub type LastGood = Map<Text, GoodList>
 // What a lender's own latest run left it as.
 pub type Verdict = fresh | stale(Problem)
 
-// How a run left the lenders. `last_errors` has what each stale one last wrote to standard error.
-pub data Run { night: Date, verdicts: Map<Text, Verdict>, last_errors: Map<Text, Text> }
+// How a run left all of the lenders, whether or not it ran them. `quotes` has what each stale one
+// last wrote to standard error, for the report.
+pub data RunRecord { night: Date, verdicts: Map<Text, Verdict>, quotes: Map<Text, Text> }
+pub RunRecord is Json { quotes as "last_errors" }
 
 // What one run leaves for the next. It's all in one file, so that no crash can pair one run's lists
 // with another's verdicts. A file from before there were reruns has no `latest_run`.
-pub data Saved { lenders: LastGood, latest_run: Run? = none }
+pub data Saved { lenders: LastGood, latest_run: RunRecord? = none }
 pub Saved is Json { is_saved = true }
 
 // Returns what the runs so far have made of a lender tonight. It's fresh only with tonight's list.
@@ -218,13 +220,13 @@ fn Standing.verdict(self) -> Verdict {
 }
 
 // Returns what a rerun has to know of this run, besides its lists. `last_errors` has a line, which
-// may be empty, for each lender that was run. The others keep theirs from `previous`.
+// may be empty, for each lender that was run. The others keep their quotes from `previous`.
 pub fn record(
   standings: Standings,
   last_errors: Map<Text, Text>,
-  previous: Run?,
+  previous: RunRecord?,
   tonight: Date,
-) -> Run {
+) -> RunRecord {
   claim result.night == tonight and result.verdicts.keys() == standings.keys()
   claim every name, standing in standings {
     match standing {
@@ -233,11 +235,11 @@ pub fn record(
     }
   }
 
-  var run = Run { night: tonight, verdicts: Map(), last_errors: Map() }
+  var run = RunRecord { night: tonight, verdicts: Map(), quotes: Map() }
   for name, standing in standings {
     run.verdicts[name] = standing.verdict()
-    last_error = last_errors.get(name) else previous?.last_errors.get(name)
-    if standing is :stale(_, _) and last_error is some(line) { run.last_errors[name] = line }
+    last_error = last_errors.get(name) else previous?.quotes.get(name)
+    if standing is :stale(_, _) and last_error is some(line) { run.quotes[name] = line }
   }
 
   run

@@ -62,7 +62,7 @@ test "a new lender that fails has no list, and one that has left is forgotten" {
 
 // Ash's standing in a rerun on Monday that doesn't choose it.
 fn left_alone(verdict: Verdict?, list: GoodList?) -> Standing {
-  var run = Run { night: january(4), verdicts: Map(), last_errors: Map() }, lists = LastGood()
+  var run = RunRecord { night: january(4), verdicts: Map(), quotes: Map() }, lists = LastGood()
   if verdict is some(had) { run.verdicts["ash"] = had }
   if list is some(had) { lists["ash"] = had }
   settle(["ash"], Map(), Saved { lenders: lists, latest_run: run }, Set(), january(4))["ash"]

@@ -11,7 +11,7 @@ import time { Date }
 import zone
 import ./availability { Availability, Terms }
 import ./config { Config }
-import ./converters { Runs }
+import ./converters { Results }
 import ./lenders { Saved }
 import ./nights
 import ./outputs
@@ -106,11 +106,11 @@ fn gather(folder: Path, request: Request, named_night: Date?) -> u8 {
   }
 
   // The night is concluded from just what was asked for, read and run.
-  claim before conclude(_, setup, runs, earlier, accepted, tonight, _) {
+  claim before conclude(_, setup, results, earlier, accepted, tonight, _) {
     (last settings.json_file<Config> returned read_setup and identical(read_setup, setup))
       and (last converters.run_all(given, _, _) returned ended
         and identical(given, setup)
-        and identical(ended, runs))
+        and identical(ended, results))
       and (last outputs.load_last_good returned loaded and identical(loaded, earlier))
       and (every name: Text { accepted.has(name) == request.accept.has(name) })
       and if named_night is some(named) {
@@ -133,14 +133,14 @@ fn gather(folder: Path, request: Request, named_night: Date?) -> u8 {
   earlier = outputs.load_last_good(workspace)
   if request.is_rerun() { reruns.check_night(earlier.latest_run, tonight) }
 
-  runs = converters.run_all(setup, request.choose(setup, earlier, tonight), folder)
+  results = converters.run_all(setup, request.choose(setup, earlier, tonight), folder)
 
   // If a converter has removed the lists, they mustn't stay only in memory, which may now run out.
   workspace.retry_if_out_is_lost((edit current) => outputs.restore_last_good(edit current, earlier))
   conclude(
     edit workspace,
     setup,
-    runs,
+    results,
     earlier,
     Set.of(request.accept),
     tonight,
@@ -152,7 +152,7 @@ fn gather(folder: Path, request: Request, named_night: Date?) -> u8 {
 fn conclude(
   edit workspace: Workspace,
   setup: Config,
-  take runs: Runs,
+  take results: Results,
   take earlier: Saved,
   accepted: Set<Text>,
   tonight: Date,
@@ -160,12 +160,12 @@ fn conclude(
 ) -> u8 {
   // A lender is left out only if there has been a run tonight.
   proved require every name, _ in setup.lenders {
-    runs.outcomes.has(name) or earlier.latest_run?.night == tonight
+    results.outcomes.has(name) or earlier.latest_run?.night == tonight
   }
 
   spec night = rules.Night {
     setup,
-    outcomes: (old runs).outcomes,
+    outcomes: (old results).outcomes,
     last_good: (old earlier).lenders,
     latest_run: (old earlier).latest_run,
     accepted,
@@ -220,14 +220,14 @@ fn conclude(
       }
   }
 
-  standings = lenders.settle(setup.lenders.keys(), runs.outcomes, earlier, accepted, tonight)
-  run = lenders.record(standings, runs.last_errors, earlier.latest_run, tonight)
-  ran_only: List<Text>? = if is_rerun { runs.outcomes.keys() } else { none }
+  standings = lenders.settle(setup.lenders.keys(), results.outcomes, earlier, accepted, tonight)
+  run = lenders.record(standings, results.last_errors, earlier.latest_run, tonight)
+  ran_only: List<Text>? = if is_rerun { results.outcomes.keys() } else { none }
 
   // These are as large as the lists themselves, so they are freed before anything more is built.
   // test/memory.sh checks that.
   _ = take earlier
-  _ = take runs.outcomes
+  _ = take results.outcomes
 
   terms = Terms { tonight, threshold: setup.easy_to_borrow_copies, max_age: setup.max_stale_nights }
   prove every file: Availability {
@@ -246,7 +246,7 @@ fn conclude(
     (edit current) => outputs.write_night(current, standings, run, terms)
   )
 
-  text = report.write(standings, run.last_errors, tonight, setup.max_stale_nights, ran_only)
+  text = report.write(standings, run.quotes, tonight, setup.max_stale_nights, ran_only)
   io.write_stdout(text) catch e {
     return io.report(report_lost, "gather: the file was published, but the report was lost: {e}")
   }

@@ -6,11 +6,11 @@ import io
 import json { Json }
 import system { Disk }
 import ./availability { Availability, Terms }
-import ./lenders { LastGood, Run, Saved, Standings }
+import ./lenders { LastGood, RunRecord, Saved, Standings }
 import ./workspaces { Workspace }
 
 // Writes both files. If the availability file can't be written, it still tries to save the lists.
-pub fn write_night(workspace: Workspace, standings: Standings, run: Run, terms: Terms) {
+pub fn write_night(workspace: Workspace, standings: Standings, run: RunRecord, terms: Terms) {
   claim never uses files except [save_and_publish, save_last_good]
   claim before save_last_good(_, saved) {
     lenders.is_remembered(saved.lenders, standings, run.night) and identical(saved.latest_run, run)
@@ -31,7 +31,7 @@ pub fn write_night(workspace: Workspace, standings: Standings, run: Run, terms: 
 
 // Drafts the availability file under a hidden name, saves the lists, and then gives the draft its
 // name. So no list is shown and then lost in a crash.
-fn save_and_publish(workspace: Workspace, standings: Standings, run: Run, terms: Terms) {
+fn save_and_publish(workspace: Workspace, standings: Standings, run: RunRecord, terms: Terms) {
   claim never uses files except [files.read, io.save_with, save_last_good]
 
   // Disk.publish is the step that names a draft, for either file. It never comes before the lists'
@@ -51,12 +51,12 @@ fn save_and_publish(workspace: Workspace, standings: Standings, run: Run, terms:
 
 // Saves the lists of a night that couldn't be published, so that a rerun can publish them. The text
 // is made only to show that it fits in memory.
-fn save_for_rerun(workspace: Workspace, standings: Standings, run: Run, terms: Terms) {
+fn save_for_rerun(workspace: Workspace, standings: Standings, run: RunRecord, terms: Terms) {
   merge_into(discard, standings, terms)
   save_last_good(workspace, to_save(standings, run))
 }
 
-fn to_save(standings: Standings, run: Run) -> Saved {
+fn to_save(standings: Standings, run: RunRecord) -> Saved {
   Saved { lenders: lenders.remember(standings, run.night), latest_run: run }
 }
 

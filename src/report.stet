@@ -36,7 +36,7 @@ fn describe_fallback(kept: GoodList?, tonight: Date, max_age: MaxAge?) -> Text {
 // `ran_only` has the lenders that a rerun chose, and is none for a full run.
 pub fn write(
   standings: Standings,
-  last_errors: Map<Text, Text>,
+  quotes: Map<Text, Text>,
   tonight: Date,
   max_age: MaxAge?,
   ran_only: List<Text>? = none,
@@ -52,7 +52,7 @@ pub fn write(
   for name, standing in standings {
     :stale(problem, kept) = standing else continue
     report.add("{name}: {describe_problem(problem)}.\n")
-    if last_errors.get(name) is some(line) and not line.is_empty() {
+    if quotes.get(name) is some(line) and not line.is_empty() {
       report.add("  It said: {printf.replace_control_chars(line)}\n")
     }
 

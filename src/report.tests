@@ -11,9 +11,8 @@ test "only stale lenders are named, each with its cause and its list" {
     ("elm", :stale(:exit_code(3), none)),
     ("fir", :stale(:killed(9), list_of(8))),
   ])
-  last_errors =
-    Map<Text, Text>.of_pairs([("ash", "a warning"), ("birch", ""), ("elm", "no export")])
-  expect write(standings, last_errors, january(7), none).trim_end() == """
+  quotes = Map<Text, Text>.of_pairs([("ash", "a warning"), ("birch", ""), ("elm", "no export")])
+  expect write(standings, quotes, january(7), none).trim_end() == """
     Night of 2027-01-07: 1 fresh, 4 stale.
     birch: its converter timed out after 90s.
       Kept its list of 2027-01-06, 1 night old.

@@ -2,7 +2,7 @@
 import error
 import time { Date }
 import ./config { Config }
-import ./lenders { Run, Saved }
+import ./lenders { RunRecord, Saved }
 
 // What staff asked for, by the options of the same names.
 pub data Request { only: List<Text>, retry: Bool, accept: List<Text> }
@@ -21,7 +21,7 @@ pub fn Request.check_names(self, setup: Config) {
 }
 
 // A rerun never starts a night, since the lenders that it leaves alone would have no run in it.
-pub fn check_night(latest_run: Run?, tonight: Date) {
+pub fn check_night(latest_run: RunRecord?, tonight: Date) {
   claim succeeds == (latest_run?.night == tonight)
 
   run = latest_run

@@ -6,7 +6,7 @@ import time { Date }
 import ./availability { Availability, Item, Offer, Status, Terms }
 import ./config { Config }
 import ./feed
-import ./lenders { LastGood, Outcome, Run, Saved, Standing, Standings }
+import ./lenders { LastGood, Outcome, RunRecord, Saved, Standing, Standings }
 import ./nights { MaxAge }
 
 // `outcomes` has only the lenders that were chosen. `last_good` and `latest_run` are as the run
@@ -15,7 +15,7 @@ pub spec data Night {
   setup: Config,
   outcomes: Map<Text, Outcome>,
   last_good: LastGood,
-  latest_run: Run?,
+  latest_run: RunRecord?,
   accepted: Set<Text>,
   date: Date,
 }
@@ -43,7 +43,7 @@ spec fn Night.good_output(self, name: Text) -> [u8]? {
 }
 
 // The latest run left the lender fresh, with a list of that run's night.
-pub spec fn was_left_fresh(last_good: LastGood, latest_run: Run?, name: Text) -> Bool {
+pub spec fn was_left_fresh(last_good: LastGood, latest_run: RunRecord?, name: Text) -> Bool {
   latest_run is some(run)
     and run.verdicts.get(name) is some(:fresh)
     and last_good.get(name)?.night == run.night
@@ -74,7 +74,7 @@ spec fn Night.saves_lists(self, saved: LastGood) -> Bool {
   }
 }
 
-spec fn Night.records(self, run: Run) -> Bool {
+spec fn Night.records(self, run: RunRecord) -> Bool {
   run.night == @date
     and (every name: Text { run.verdicts.has(name) == @setup.lenders.has(name) })
     and every name, verdict in run.verdicts {
@@ -124,7 +124,7 @@ spec fn Night.copies(self, name: Text, id: Text) -> Int {
 }
 
 // The offers are from those of these lenders that have a copy, once each and in order.
-spec fn Night.lists(self, id: Text, names: [Text], offers: [Offer]) -> Bool {
+spec fn Night.shows_offers(self, id: Text, names: [Text], offers: [Offer]) -> Bool {
   offers.map(offer => offer.lender) == names.filter(name => @copies(name, id) > 0)
     and every offer in offers {
       offer.copies == @copies(offer.lender, id) and offer.status == @status(offer.lender)
@@ -136,7 +136,7 @@ spec fn Night.shows(self, id: Text, item: Item) -> Bool {
   item.copies == names.sum(name => @copies(name, id))
     and item.fresh_copies == names.sum(name => @fresh_copies(name, id))
     and item.easy_to_borrow == (item.fresh_copies >= @setup.easy_to_borrow_copies)
-    and @lists(id, names, item.lenders)
+    and @shows_offers(id, names, item.lenders)
 }
 
 pub spec fn Night.publishes(self, file: Availability) -> Bool {

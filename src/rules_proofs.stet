@@ -41,7 +41,11 @@ proof fn copies_follow_rules(night: Night, name: Text, standing: Standing, id: T
 
 proof fn offers_follow_rules(night: Night, all: [MapEntry<Text, Standing>], id: Text) {
   require every entry in all { night.gives(entry.key, entry.value) }
-  claim night.lists(id, all.map(entry => entry.key), availability.offers(all, id, night.terms()))
+  claim night.shows_offers(
+    id,
+    all.map(entry => entry.key),
+    availability.offers(all, id, night.terms()),
+  )
 
   if all.last() is some(entry) {
     offers_follow_rules(night, all[..all.size - 1], id)
@@ -99,7 +103,7 @@ pub proof fn rules_hide_collapsed_lists(night: Night, file: Availability) {
 }
 
 proof fn offers_have_copies(night: Night, id: Text, names: [Text], offers: [Offer]) {
-  require night.lists(id, names, offers)
+  require night.shows_offers(id, names, offers)
   claim every offer in offers { night.copies(offer.lender, id) > 0 }
 }
 
@@ -118,7 +122,7 @@ pub proof fn rules_hide_expired_lists(night: Night, file: Availability) {
 }
 
 proof fn offers_add_up(night: Night, id: Text, names: [Text], offers: [Offer]) {
-  require night.lists(id, names, offers)
+  require night.shows_offers(id, names, offers)
   claim offers.sum(offer => offer.copies) == names.sum(name => night.copies(name, id))
 }
 
@@ -129,7 +133,7 @@ proof fn every_id_is_shown(night: Night, file: Availability, id: Text) {
 }
 
 proof fn offer_is_listed(night: Night, id: Text, names: [Text], offers: [Offer], offer: Offer) {
-  require night.lists(id, names, offers)
+  require night.shows_offers(id, names, offers)
   claim offers.has(offer)
     == (names.has(offer.lender)
       and offer.copies > 0
