@@ -4,7 +4,6 @@ import error
 import file_changes
 import io
 import json { Json }
-import system { Disk }
 import ./availability { Availability, Terms }
 import ./lenders { LastGood, RunRecord, Saved, Standings }
 import ./workspaces { Workspace }
@@ -34,13 +33,11 @@ pub fn write_night(workspace: Workspace, standings: Standings, run: RunRecord, t
 fn save_and_publish(workspace: Workspace, standings: Standings, run: RunRecord, terms: Terms) {
   claim never uses files except [files.read, io.save_with, save_last_good]
 
-  // Disk.publish is the step that names a draft, for either file. It never comes before the lists'
-  // save has got as far as encoding them, or after that save has failed. So the availability file's
-  // turn only comes once they are saved.
-  claim before Disk.publish(_, _, _) { json.encode<Saved> called and save_last_good never failed }
-  claim if succeeds {
-    add_availability.calls.size == 1 and save_last_good returned _ and io.save_with returned _
-  }
+  // io.save_with publishes as it ends, unless its closure has failed. It never returns unless the
+  // lists have been saved, and they are only saved before it ends.
+  claim io.save_with never returned _ or save_last_good returned _
+  claim before save_last_good(_, _) { io.save_with never returned _ and io.save_with never failed }
+  claim if succeeds { add_availability.calls.size == 1 and io.save_with returned _ }
 
   io.save_with(workspace.availability_path(), add => {
     workspace.check_not_replaced()
